@@ -1,0 +1,63 @@
+// The crocheter's measurements, and the sizes of stitches that are estimated from them.
+
+// Sizes are whole micrometers everywhere, so that comparing them is exact. The range keeps the
+// smallest part of a stitch from rounding to nothing, and a circumference from overflowing.
+pub type Measured = Int where 100 <= it <= 100_000_000
+
+pub table Unit | microns: Int {
+  mm           | 1_000
+  cm           | 10_000
+  inch         | 25_400
+}
+
+fn Unit.suffix(self) -> Str {
+  if self is :inch { "in" } else { @name }
+}
+
+type Amount = Decimal(6)
+
+// Writes a size in this unit, to two decimal places at most.
+pub fn Unit.show(self, microns: Int) -> Text {
+  exact = Amount.from_ratio(microns, @microns, :half_even) else panic("a doily's sizes fit")
+  rounded = exact.round(2, :half_up) else panic("a doily's sizes fit")
+  "{rounded.text().without_trailing_zeros()} {@suffix()}"
+}
+
+// A measurement keeps its unit, so that the pattern can answer in the same one.
+pub data Length { microns: Measured, unit: Unit }
+
+pub Length is Shown {
+  fn text(self) -> Text {
+    amount = Amount.from_ratio(@microns, @unit.microns, :half_even) else panic("a length fits")
+
+    // Five places are enough to tell every micrometer apart, even in inches.
+    rounded = amount.round(5, :half_up) else panic("a length fits")
+    "{rounded.text().without_trailing_zeros()}{@unit.suffix()}"
+  }
+}
+
+pub Length is FromText {
+  misfit = "must be a length such as 2.5mm, 30cm or 12in, from 0.1mm to 10000cm"
+
+  fn read(text: Str) -> Length? {
+    unit = try Unit.all.first_where(each => text.ends_with(each.suffix()))
+    amount = try Amount.read(text.trim_suffix(unit.suffix()).trim())
+    microns = try amount.units.mul_div(unit.microns, 1_000_000, :half_even)
+    Length { microns: try Measured.of(microns), unit }
+  }
+}
+
+// These are US terms. A cluster is three stitches that are closed together, so it has one top.
+// `fifths` is the stitch's height, in fifths of a double crochet's.
+pub table Stitch | fifths: Int {
+  single         | 2
+  double         | 5
+  treble         | 7
+  cluster        | 5
+  treble_cluster | 7
+}
+
+// The size of one double crochet. Every stitch is taken to be this wide, and a chain this long.
+pub data Gauge { width: Measured, height: Measured }
+
+pub fn Gauge.height_of(self, stitch: Stitch) -> Int { @height * stitch.fifths / 5 }
