@@ -1,0 +1,77 @@
+// What one repeat of a round is made of, and how much room it's estimated to take.
+import ./gauge { Gauge, Stitch }
+
+pub type Chains = Int where 1 <= it <= 12
+
+// One piece of a round's outer edge. A chain lies straight, and an arch is a chain that stands up
+// in a curve. Either makes one space for the next round to work into.
+pub type Part = stitch(Stitch) | chain(Chains) | arch(Chains) | picot
+
+pub const picot_chains = 3
+
+pub fn Part.is_space(self) -> Bool { self is :chain(_) | :arch(_) }
+
+pub fn Part.is_tall(self) -> Bool { self is :stitch(stitch) and stitch != :single }
+
+// An arch that's pulled up at its middle is taken to be two 3-4-5 triangles. So it spans 4/5 of its
+// chain's length, and rises by 3/10 of it above the single crochet that it springs from.
+pub fn Part.width(self, gauge: Gauge) -> Int {
+  match self {
+    :stitch(_) => gauge.width
+    :chain(chains) => gauge.width * chains
+    :arch(chains) => gauge.width * chains * 4 / 5
+    :picot => 0
+  }
+}
+
+// How far this part lifts its round. A straight chain or a picot only rides on its neighbors.
+pub fn Part.height(self, gauge: Gauge) -> Int {
+  match self {
+    :stitch(stitch) => gauge.height_of(stitch)
+    :arch(chains) => gauge.height_of(:single) + gauge.width * chains * 3 / 10
+    :chain(_) | :picot => 0
+  }
+}
+
+// All that's worked into one place, such as a shell's (2 dc, ch 2, 2 dc).
+pub type Figure = List<Part> where it.size > 0 and it[0] is :stitch(_)
+
+// A figure, and the chain that leads on to the next. `anchor` is the part of the round before that
+// the figure is worked into, counted from where this repeat begins.
+pub data Group { anchor: Int, figure: Figure, link: Part? = none }
+
+pub fn Group.parts(self) -> List<Part> {
+  if @link is some(link) { @figure + [link] } else { @figure }
+}
+
+// One repeat. It moves along `span` parts of the round before.
+pub data Motif { span: Int, groups: List<Group> } where groups.size > 0
+
+pub fn Motif.parts(self) -> List<Part> { @groups.flat_map(group => group.parts()) }
+
+pub fn Motif.length(self, gauge: Gauge) -> Int { @parts().sum(part => part.width(gauge)) }
+
+pub fn Motif.height(self, gauge: Gauge) -> Int {
+  @parts().map(part => part.height(gauge)).max() else panic("a motif has a stitch")
+}
+
+// The outside of the work so far: `parts`, `repeats` times over, on a circle of this radius.
+pub data Edge { parts: List<Part>, repeats: Int, radius: Int } where parts.size > 0 and repeats > 0
+
+pub fn Edge.size(self) -> Int { @parts.size * @repeats }
+
+pub fn Edge.part_at(self, index: Int) -> Part { @parts[index.floor_mod(@parts.size)] }
+
+// Whether the edge looks the same after moving along it by this many parts.
+pub fn Edge.repeats_every(self, span: Int) -> Bool {
+  for index, part in @parts {
+    if @part_at(index + span) != part { return false }
+  }
+
+  true
+}
+
+// The foundation ring. Each of its chains is a place, which spreads the first round evenly.
+pub fn Edge.ring(chains: Chains, gauge: Gauge) -> Edge {
+  Edge { parts: [:chain(1)], repeats: chains, radius: gauge.width * chains * 113 / 710 }
+}

@@ -1,0 +1,58 @@
+import ./motif { Group, Part }
+
+const thread = Gauge { width: 2_000, height: 5_000 }
+const dc = Part.stitch(:double)
+
+// Twelve ch-5 arches, which are 120 mm around.
+const net = Edge { parts: [:stitch(:single), :arch(5)], repeats: 12, radius: 19_000 }
+
+fn fans(stitches: Int, span: Int = 2, anchor: Int = 1) -> Motif {
+  Motif { span, groups: [Group { anchor, figure: List.filled(stitches, dc), link: :chain(1) }] }
+}
+
+test "a round is measured against its circle" {
+  round = Round(net, fans(5), thread, 5)
+  expect (round.repeats, round.radius, round.length) == (12, 24_000, 144_000)
+  expect round.circumference() == 150_796
+  expect round.edge().size() == 72
+}
+
+test "an arch is shorter than its chain, and lifts the round" {
+  arch = Motif {
+    span: 2,
+    groups: [Group { anchor: 1, figure: [:stitch(:single)], link: :arch(7) }],
+  }
+
+  round = Round(net, arch, thread, 1)
+  expect (round.radius, round.length) == (25_200, 158_400)
+}
+
+test "a round outside the tolerance is rejected" {
+  expect Round(net, fans(6), thread, 11) fails :ruffles  // It's 11.4% long.
+  expect Round(net, fans(6), thread, 12).length == 168_000
+  expect Round(net, fans(5), thread, 4) fails :cups  // It's 4.5% short.
+}
+
+test "repeats that don't come out even are rejected" {
+  expect Round(net, fans(5, span: each(-2, 0, 10, 48)), thread, 99) fails :uneven
+}
+
+test "an anchor outside its repeat is rejected" {
+  expect Round(net, fans(5, anchor: each(-1, 2)), thread, 99) fails :missing_anchor
+}
+
+test "a repeat that finds an arch only every other time is rejected" {
+  expect Round(net, fans(8, span: 3), thread, 99) fails :missing_anchor
+}
+
+test "a repeat can't stand still or go backward" {
+  groups: List<Group> = [
+    Group { anchor: 3, figure: [dc] },
+    Group { anchor: each(1, 3), figure: [dc] },
+  ]
+  expect Round(net, Motif { span: 4, groups }, thread, 99) fails :missing_anchor
+}
+
+test "nothing is worked into a picot" {
+  expect Round(Edge { ..net, parts: [dc, :picot] }, fans(5), thread, 99) fails :missing_anchor
+}
