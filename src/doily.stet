@@ -1,0 +1,34 @@
+// A piece of work: a ring, and rounds that are each worked into the one before.
+import ./gauge { Gauge }
+import ./motif { Chains, Edge, Motif }
+import ./round { Round, Tolerance }
+
+pub type Doily {
+  pub readonly gauge: Gauge,
+  pub readonly tolerance: Tolerance,
+  pub readonly ring_chains: Chains,
+  pub readonly rounds: List<Round> = [],
+}
+  claim every each in @rounds { each.gauge == @gauge and each.tolerance == @tolerance }
+  claim if @rounds.size > 0 { @rounds[0].below == Edge.ring(@ring_chains, @gauge) }
+  claim every at in 1..@rounds.size { @rounds[at].below == @rounds[at - 1].edge() }
+
+pub fn Doily.new(gauge: Gauge, tolerance: Tolerance, ring_chains: Chains) -> Doily {
+  Doily { gauge, tolerance, ring_chains }
+}
+
+pub fn Doily.edge(self) -> Edge {
+  if @rounds.last() is some(last) { last.edge() } else { Edge.ring(@ring_chains, @gauge) }
+}
+
+pub fn Doily.diameter(self) -> Int { 2 * @edge().radius }
+
+// Fails with a Rejection if the motif breaks a rule.
+pub fn Doily.work(edit self, next: Motif) {
+  claim if succeeds { @rounds.size == (old @rounds).size + 1 } else { @rounds == old @rounds }
+
+  @rounds.push(Round(@edge(), next, @gauge, @tolerance))
+}
+
+// Pulls out all but the first `keep` rounds.
+pub fn Doily.unravel(edit self, keep: Size) { @rounds.truncate(keep) }
