@@ -7,8 +7,6 @@ pub type Chains = Int where 1 <= it <= 12
 // in a curve. Either makes one space for the next round to work into.
 pub type Part = stitch(Stitch) | chain(Chains) | arch(Chains) | picot
 
-pub const picot_chains = 3
-
 pub fn Part.is_space(self) -> Bool { self is :chain(_) | :arch(_) }
 
 pub fn Part.is_tall(self) -> Bool { self is :stitch(stitch) and stitch != :single }
