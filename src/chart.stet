@@ -1,0 +1,139 @@
+// The symbol chart, as an SVG picture.
+import markup
+import ./doily { Doily }
+import ./marks { Mark, Rim, Spot }
+import ./symbols { Symbol }
+
+// The picture's units in one stitch width. The shapes below are drawn to this scale.
+const scale = 10.0
+
+// Rounds take turns with these, so that the eye can follow one around.
+const inks: List<Text> = ["#23395d", "#a8375a"]
+const paper = "#fffdf7"
+
+fn number(value: F64) -> Text { value.to_fixed(1) }
+
+// A symbol that stands on the origin, points up and is `length` long.
+fn shape(symbol: Symbol, length: F64) -> Text {
+  middle = -length / 2.0
+  bar = "M-3.4 {number(-length)}h6.8"
+  match symbol {
+    :chain => oval(0.0, middle, 2.0, min(0.46 * length, 4.6))
+    :slip => oval(0.0, middle, 1.3, 1.3) + oval(0.0, middle, 0.5, 0.5)  // These merge into a dot.
+    :single => "M-3 {number(middle)}h6m-3 -3v6"
+    :double => bar + posts([0.0], length, [0.0])
+    :treble => bar + posts([0.0], length, [-1.6, 1.6])
+    :cluster => bar + posts([-4.8, 0.0, 4.8], length, [0.0])
+    :treble_cluster => bar + posts([-4.8, 0.0, 4.8], length, [-1.6, 1.6])
+    :first_cluster => bar + posts([0.0, 4.8], length, [0.0])
+    :first_treble_cluster => bar + posts([0.0, 4.8], length, [-1.6, 1.6])
+    :picot => oval(-3.4, -6.4, 1.6, 3.0)
+      + oval(0.0, -11.2, 3.0, 1.6)
+      + oval(3.4, -6.4, 1.6, 3.0)
+      + oval(0.0, -2.2, 0.5, 0.5)
+  }
+}
+
+fn oval(x: F64, y: F64, across: F64, up: F64) -> Text {
+  half = "a{number(across)} {number(up)} 0 0 0"
+  "M{number(x - across)} {number(y)}{half} {number(2.0 * across)} 0{half} {number(-2.0 * across)} 0"
+}
+
+// Posts that bow out by these amounts, with a slash for each yarn over.
+fn posts(bows: [F64], length: F64, slashes: [F64]) -> Text {
+  var path = ""
+  for bow in bows {
+    path.add("M0 0Q{number(2.0 * bow)} {number(-0.6 * length)} 0 {number(-length)}")
+    for offset in slashes {
+      path.add("M{number(bow - 1.7)} {number(offset - 0.55 * length - 1.0)}l3.4 2")
+    }
+  }
+
+  path
+}
+
+fn draw(symbol: Symbol, x: F64, y: F64, degrees: F64, length: F64) -> Html {
+  place = "translate({number(x)} {number(y)}) rotate({number(degrees)})"
+  "<path class=\"{symbol.name}\" transform=\"{place}\" d=\"{shape(symbol, length)}\"/>\n"
+}
+
+fn draw_mark(mark: Mark) -> Html {
+  degrees = (mark.to.x() - mark.from.x()).atan2(mark.from.y() - mark.to.y()).to_degrees()
+  draw(
+    mark.symbol,
+    scale * mark.from.x(),
+    scale * mark.from.y(),
+    degrees,
+    scale * mark.from.distance(mark.to),
+  )
+}
+
+// A round's number goes just before the first chain that lifts the hook.
+fn label(round_number: Int, drawn: [Mark]) -> Html {
+  lift = drawn.first_where(mark => mark.symbol == :chain) else panic("a round begins with a chain")
+  spot = lift.to.moved(-0.9, 0.1)
+  (x, y) = (number(scale * spot.x()), number(scale * spot.y() + 3.0))
+  "<text x=\"{x}\" y=\"{y}\" fill=\"{ink(round_number)}\">{round_number}</text>\n"
+}
+
+fn ink(round_number: Int) -> Str { inks[(round_number + 1) % inks.size] }
+
+fn draw_rounds(piece: Doily) -> Html {
+  ring = marks.ring(piece.ring_chains).map(draw_mark)
+  var groups: List<Html> = ["<g id=\"ring\" stroke=\"{ink(0)}\">\n{ring}</g>\n"]
+  var labels = List<Html>(), below = Rim.of_ring(piece.ring_chains)
+  for at, worked in piece.rounds {
+    (drawn, rim) = marks.of_round(worked, below)
+    groups.push("<g id=\"round-{at + 1}\" stroke=\"{ink(at + 1)}\">\n{drawn.map(draw_mark)}</g>\n")
+    labels.push(label(at + 1, drawn))
+    below = rim
+  }
+
+  """
+    {groups}<g font-size="9" font-weight="bold" font-family="sans-serif" text-anchor="middle"
+      stroke="{paper}" stroke-width="2.5" paint-order="stroke">
+    {labels}</g>
+    """
+}
+
+// The page is this wide whatever the doily's size, so that its title and key stay in proportion.
+const page = 1000
+const margin = 40
+const key_columns = 4
+const key_row = 44
+
+fn draw_key(used: [Symbol]) -> List<Html> {
+  List.filled_by(used.size, at => {
+    symbol = used[at]
+    x = 2 * margin + at % key_columns * (page - 2 * margin) / key_columns
+    y = at / key_columns * key_row
+    sample = draw(symbol, F64(x), F64(y) + if symbol is :picot { 7.0 } else { 14.0 }, 0.0, 28.0)
+    entry: Html = "{sample}<text x=\"{x + 16}\" y=\"{y + 5}\" fill=\"{inks[0]}\" stroke=\"none\">{symbol.long} ({symbol.short})</text>\n"
+    entry
+  })
+}
+
+pub fn svg(piece: Doily, title: Str) -> Text {
+  used = symbols.used_in(piece.rounds)
+  key_top = page + 50
+  height = key_top + used.size.ceil_div(key_columns) * key_row
+
+  // Picots stand about one and a half stitch widths beyond the last round.
+  extent = scale * (F64(piece.diameter()) / F64(piece.gauge.width) + 3.0)
+  zoom = F64(page - 2 * margin) / extent
+  picture: Html = """
+    <svg xmlns="http://www.w3.org/2000/svg" viewBox="0 0 {page} {height}" font-family="Georgia, serif"
+      fill="none" stroke-width="1.1" stroke-linecap="round">
+    <title>{title}</title>
+    <rect width="{page}" height="{height}" fill="{paper}"/>
+    <text x="{page / 2}" y="44" font-size="24" text-anchor="middle" fill="{inks[0]}">{title}</text>
+    <g transform="translate({page / 2} {page / 2 + 34}) scale({zoom.to_fixed(6)})">
+    {draw_rounds(piece)}
+    </g>
+    <g id="key" transform="translate(0 {key_top})" font-size="15" stroke="{inks[0]}">
+    {draw_key(used)}</g>
+    </svg>
+
+    """
+  picture.xml()
+}

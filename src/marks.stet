@@ -1,0 +1,217 @@
+// Where each symbol goes on the chart. Distances are in stitch widths, and angles run
+// counterclockwise from the top, the way that a right-handed crocheter works.
+import math { pi, tau }
+import ./gauge { Gauge }
+import ./layout { Layout, Placed }
+import ./motif { Chains, Part }
+import ./round { Round }
+import ./symbols { Symbol }
+
+pub data Spot { angle: F64, radius: F64 }
+
+pub fn Spot.x(self) -> F64 { -@radius * @angle.sin() }
+
+pub fn Spot.y(self) -> F64 { -@radius * @angle.cos() }
+
+pub fn Spot.distance(self, other: Spot) -> F64 { (@x() - other.x()).hypot(@y() - other.y()) }
+
+// Moves along the spot's circle, and then away from the center.
+pub fn Spot.moved(self, along: F64, out: F64) -> Spot {
+  Spot { angle: @angle + along / @radius, radius: @radius + out }
+}
+
+pub fn Spot.toward(self, other: Spot, share: F64) -> Spot {
+  Spot {
+    angle: @angle + (other.angle - @angle) * share,
+    radius: @radius + (other.radius - @radius) * share,
+  }
+}
+
+// A stitch runs from its foot to its top, and a chain from one end to the other.
+pub data Mark { symbol: Symbol, from: Spot, to: Spot }
+
+fn Mark.turned(self, angle: F64) -> Mark {
+  Mark {
+    symbol: @symbol,
+    from: Spot { ..@from, angle: @from.angle + angle },
+    to: Spot { ..@to, angle: @to.angle + angle },
+  }
+}
+
+// One repeat as it's drawn, which is what the next round stands on.
+pub type Rim {
+  start: F64,         // the angle at which the round begins
+  crests: List<F64>,  // the radius that each part reaches
+  marks: List<Mark>,
+}
+
+pub fn ring(chains: Chains) -> List<Mark> {
+  radius = F64(chains) / tau
+  List.filled_by(chains, at => Mark {
+    symbol: :chain,
+    from: Spot { angle: F64(at) / radius, radius },
+    to: Spot { angle: F64(at + 1) / radius, radius },
+  }) + [slip_at(Spot { angle: 0.0, radius })]
+}
+
+pub fn Rim.of_ring(chains: Chains) -> Rim {
+  Rim { start: 0.0, crests: [F64(chains) / tau + 0.15], marks: ring(chains) }
+}
+
+// A straight chain is drawn a little below the tops beside it, and a foot a little above what it's
+// worked into, so that the symbols don't touch.
+const chain_drop = 0.12
+const foot_gap = 0.2
+
+// The foot and top of a stitch that's `height` tall, and whose top is at `angle`.
+fn stand(
+  placed: Placed,
+  angle: F64,
+  height: F64,
+  base: F64,
+  crest: F64,
+  stitch: Gauge,
+) -> (Spot, Spot) {
+  // A fan springs from one point, but a block that only fills its chain stands along it.
+  is_block = placed.group.link is none
+    and placed.under is :chain(_)
+    and placed.group.figure.sum(part => part.width(stitch))
+      <= placed.under.width(stitch) + 2 * stitch.width
+  spread = if is_block { 0.75 } else if placed.under.is_space() { 0.25 } else { 0.0 }
+  slide = if placed.under.is_space() { 0.5 * (placed.middle - placed.foot) } else { 0.0 }
+  foot = placed.foot + slide + (angle - placed.middle) * spread
+
+  // A stitch that leans doesn't reach as high, which is what rounds a fan.
+  lean = (angle - foot) * base / height
+  (
+    Spot { angle: foot, radius: crest + foot_gap },
+    Spot { angle, radius: base + height * max(1.0 - 0.27 * lean * lean, 0.5) },
+  )
+}
+
+// Evenly spaced points along a curve between two spots, whose middle is raised by `bulge`.
+fn curve(from: Spot, to: Spot, bulge: F64, pieces: Int) -> List<Spot> {
+  samples = 64
+  points = List.filled_by(samples + 1, at => {
+    share = F64(at) / F64(samples)
+    from.toward(to, share).moved(0.0, bulge * 4.0 * share * (1.0 - share))
+  })
+
+  var along: List<F64> = [0.0]
+  for at in 0..samples { along.push(along[at] + points[at].distance(points[at + 1])) }
+
+  List.filled_by(pieces + 1, piece => {
+    wanted = along[samples] * F64(piece) / F64(pieces)
+    points[along.find_min_by(length => (length - wanted).abs()) else panic("there are samples")]
+  })
+}
+
+// The foot and top of each of a repeat's parts that is a stitch.
+fn stitch_ends(worked: Round, placement: Layout, below: Rim) -> List<(Spot, Spot)?> {
+  width = F64(worked.gauge.width)
+  base = F64(worked.below.radius) / width
+  var ends = List<(Spot, Spot)?>()
+  for placed in placement.groups {
+    crest = below.crests[placed.group.anchor % below.crests.size]
+    for at, part in placed.group.parts() {
+      height = F64(part.height(worked.gauge)) / width
+      ends.push(
+        if part is :stitch(_) {
+          stand(placed, placed.angles[at], height, base, crest, worked.gauge)
+        } else {
+          none
+        }
+      )
+    }
+  }
+
+  ends
+}
+
+// The top of the nearest stitch from part `at` on, in the direction of `step`.
+fn nearest_top(ends: [(Spot, Spot)?], at: Int, step: Int, repeats: Int) -> Spot {
+  var index = at
+  loop {
+    if ends[index % ends.size] is some((_, top)) {
+      return Spot { ..top, angle: top.angle + F64(index / ends.size) * tau / F64(repeats) }
+    }
+
+    index += step
+  }
+}
+
+// The spots that a part's symbols lie between, and the radius that it reaches.
+fn outline(worked: Round, parts: [Part], ends: [(Spot, Spot)?], at: Int) -> (List<Spot>, F64) {
+  if ends[at] is some((foot, top)) { return ([foot, top], top.radius) }
+
+  before = nearest_top(ends, at, -1, worked.repeats)
+  after = nearest_top(ends, at, 1, worked.repeats)
+  :chain(chains) | :arch(chains) =
+    parts[at] else return ([before, before.moved(0.0, 1.5)], before.radius)
+
+  from = before.moved(0.4, -chain_drop)
+  to = after.moved(-0.4, -chain_drop)
+  level = (from.radius + to.radius) / 2.0
+  peak =
+    F64(worked.below.radius + parts[at].height(worked.gauge)) / F64(worked.gauge.width) - chain_drop
+  bulge = if parts[at] is :arch(_) { max(peak - level, 0.0) } else { 0.0 }
+  (curve(from, to, bulge, chains), level + bulge + chain_drop)
+}
+
+fn along(made: [Symbol], spots: [Spot]) -> List<Mark> {
+  List.filled_by(made.size, at => Mark { symbol: made[at], from: spots[at], to: spots[at + 1] })
+}
+
+pub fn Rim.new(worked: Round, below: Rim) -> Rim {
+  placement = Layout(worked)
+  parts = worked.motif.parts()
+  ends = stitch_ends(worked, placement, below)
+  var crests = List<F64>(), marks = List<Mark>()
+  for at, part in parts {
+    (spots, crest) = outline(worked, parts, ends, at)
+    crests.push(crest)
+    marks.append(along(symbols.of_part(part), spots))
+  }
+
+  Rim {
+    start: below.start + placement.start,
+    crests,
+    marks: marks.map(mark => mark.turned(below.start)),
+  }
+}
+
+fn slip_at(spot: Spot) -> Mark { Mark { symbol: :slip, from: spot, to: spot } }
+
+fn slip_over(crossed: Mark) -> Mark {
+  top = if crossed.symbol is :chain {
+    crossed.from.toward(crossed.to, 0.5).moved(0.0, 0.2)
+  } else {
+    crossed.to
+  }
+
+  slip_at(top.moved(0.0, 0.25))
+}
+
+// The marks that take the place of a round's first stitch.
+fn lifted(first: Mark, lift: symbols.Lift) -> List<Mark> {
+  aside = if lift.then.is_empty() { 0.0 } else { -0.55 }
+  spots = curve(first.from.moved(aside / 2.0, 0.0), first.to.moved(aside, 0.0), 0.0, lift.chains)
+  along(List.filled(lift.chains, Symbol.chain), spots)
+    + lift.then.map(symbol => Mark { ..first, symbol })
+}
+
+// Every mark of a round, in the order that it's worked, and the rim that it leaves.
+pub fn of_round(worked: Round, below: Rim) -> (List<Mark>, Rim) {
+  rim = Rim(worked, below)
+  crossed = below.marks.filter(mark => mark.symbol != :picot)
+  first = rim.marks[0]
+  var marks = List.filled_by(symbols.slipped_across(worked).size, at => slip_over(crossed[at + 1]))
+  marks.append(lifted(first, symbols.lift_for(symbols.first_stitch(worked))))
+  marks.extend(rim.marks[1..])
+  for repeat in 1..worked.repeats {
+    marks.append(rim.marks.map(mark => mark.turned(tau * F64(repeat) / F64(worked.repeats))))
+  }
+
+  marks.push(slip_at(first.to.moved(-0.45, 0.3)))
+  (marks, rim)
+}
