@@ -7,6 +7,7 @@ import ./fitting
 import ./gauge { Gauge, Measured }
 import ./motif { Chains, Part }
 import ./round { Tolerance }
+import ./symmetry
 import ./vocabulary { Recipe }
 
 pub data Request { diameter: Measured, gauge: Gauge, tolerance: Tolerance, seed: Int }
@@ -142,6 +143,7 @@ fn attempt(
 // Works one round by this recipe, if any of its drafts can be made to fit.
 fn follow(edit piece: Doily, recipe: Recipe, edit rng: Rng) -> Bool {
   var drafts = recipe.drafts(piece.edge(), piece.gauge)
+  drafts.retain(draft => symmetry.is_kept(piece, draft.motif))
   rng.shuffle(edit drafts)
   for draft in drafts {
     fitted = fitting.best_fit(piece, draft) else continue

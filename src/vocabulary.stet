@@ -99,32 +99,36 @@ fn is_opening(unit: [Part], at: Int, gauge: Gauge) -> Bool {
     or (neighbors(unit, at) is some((before, after)) and before == after and before >= 2)
 }
 
-// Deals the figures of `cycle` out to the openings in turn. A solid edge has no openings, so it's
-// worked into at each of a few even spacings.
+// Deals the figures of `cycle` out to the openings in turn, beginning with each of them. A solid
+// edge has no openings, so it's worked into at each of a few even spacings.
 fn alternations(unit: [Part], gauge: Gauge, cycle: [Figure?]) -> List<Motif> {
-  if unit is [:stitch(_)] {
-    return [2, 3, 4, 5].filter_map(stride => deal([0], stride, cycle))
+  openings = List.filled_by(unit.size, at => at).filter(at => is_opening(unit, at, gauge))
+  var dealt = List<Motif?>()
+  for first in 0..cycle.size {
+    turned = cycle[first..] + cycle[..first]
+    dealt.push(deal(openings, unit.size, turned))
+    if unit is not [:stitch(_)] { continue }
+    for stride in 2..=5 {
+      for offset in 0..stride { dealt.push(deal([offset], stride, turned)) }
+    }
   }
 
-  openings = List.filled_by(unit.size, at => at).filter(at => is_opening(unit, at, gauge))
-  if deal(openings, unit.size, cycle) is some(dealt) { [dealt] } else { [] }
+  dealt.filter_map(each => each)
 }
 
 fn deal(openings: [Int], period: Int, cycle: [Figure?]) -> Motif? {
-  // Otherwise the figures would drift across the pattern below, and spoil its symmetry.
+  // Otherwise the figures would drift across the pattern below, and make a long, muddled repeat.
   if openings.size != 1 and openings.size % cycle.size != 0 { return none }
 
-  units = if openings.size == 1 { cycle.size } else { 1 }
+  periods = if openings.size == 1 { cycle.size } else { 1 }
   var groups = List<Group>()
-  for turn in 0..units * openings.size {
+  for turn in 0..periods * openings.size {
     figure = cycle[turn % cycle.size] else continue
-    groups.push(Group {
-      anchor: turn / openings.size * period + openings[turn % openings.size],
-      figure,
-    })
+    anchor = turn / openings.size * period + openings[turn % openings.size]
+    groups.push(Group { anchor, figure })
   }
 
-  if groups.is_empty() { none } else { Motif { span: units * period, groups } }
+  if groups.is_empty() { none } else { Motif { span: periods * period, groups } }
 }
 
 // Works the figures that `figure_at` gives, with a net of arches between them. The net gains an

@@ -10,12 +10,14 @@ fn anchors(recipe: Recipe, parts: [Part]) -> List<Text> {
 
 test "fans are spaced out over a net, whatever repeat it was worked in" {
   net = [sc, Part.arch(5)].repeat(each(1, 3))
-  expect anchors(:spaced(fan(:double, 7), 1, 2), net) == ["4: [1, 3]", "6: [1, 3, 5]"]
-  expect anchors(:apart(fan(:double, 7)), net) == ["4: [1]"]
+  expect anchors(:spaced(fan(:double, 7), 1, 2), net)
+    == ["4: [1, 3]", "4: [1, 3]", "6: [1, 3, 5]", "6: [1, 3, 5]", "6: [1, 3, 5]"]
+  expect anchors(:apart(fan(:double, 7)), net) == ["4: [1]", "4: [3]"]
 }
 
 test "a solid edge is worked into at even spacings" {
-  expect anchors(:each(fan(:single, 1)), [dc, dc]) == ["2: [0]", "3: [0]", "4: [0]", "5: [0]"]
+  expected = [2, 3, 4, 5].flat_map(stride => List.filled_by(stride, at => "{stride}: [{at}]"))
+  expect anchors(:each(fan(:single, 1)), [dc, dc]) == expected
 }
 
 test "a fan's middle is an opening, and an arch that lies low isn't" {
