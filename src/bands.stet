@@ -2,7 +2,7 @@
 import random { Rng }
 import ./gauge { Stitch }
 import ./motif { Chains, Figure }
-import ./vocabulary { Recipe, fan, shell, tipped, trefoil }
+import ./vocabulary { Recipe, fan, picot_fan, shell, tipped, trefoil }
 
 // `appeal` is how likely a band is to be tried first. The plain ones fit most easily, so they're
 // kept for when nothing else does.
@@ -33,17 +33,17 @@ pub fn Band.recipes(self, edit rng: Rng) -> List<Recipe> {
   cluster = any_cluster(edit rng)
   match self {
     :petals => {
-      tapers = rng.between(2, 4)
-      [Recipe.spaced(fan(:double, 2 * tapers + 1), 1, 3)] + List.filled(tapers, Recipe.taper)
+      tapers = pick(edit rng, [2, 3, 3, 3, 4, 4, 4])
+      [Recipe.spaced(fan(:double, 2 * tapers + 1), 1, 2)] + List.filled(tapers, Recipe.taper)
     }
     :sunbursts => [
-      :spaced(fan(tall, rng.between(4, 7)), 1, 4),
+      :spaced(fan(tall, rng.between(4, 7)), 1, 2),
       :spread(any_tall(edit rng)),
       :crown(fan(cluster, 1)),
     ]
     :spokes => {
       spoke = pick(edit rng, [shell(:double, 2, 2), shell(tall, 3, 2), shell(cluster, 1, 3)])
-      [Recipe.spaced(spoke, 1, 4)] + List.filled(rng.between(1, 3), Recipe.crown(spoke))
+      [Recipe.spaced(spoke, 1, 2)] + List.filled(rng.between(1, 3), Recipe.crown(spoke))
     }
     :blossoms => [:spaced(trefoil(cluster, any_eye(edit rng, 3)), 1, 2), arches()]
     :collar => [:each(fan(:double, 1)), :fill, :each(fan(pick(edit rng, [Stitch.single, tall]), 1))]
@@ -65,11 +65,10 @@ pub fn center(edit rng: Rng) -> List<Recipe> {
 
 // The last round, which has picots, and perhaps some arches that lead up to it.
 pub fn edging(edit rng: Rng) -> List<Recipe> {
-  figures: List<Figure> = [
-    fan(any_tall(edit rng), pick(edit rng, [3, 5, 7, 7, 9, 9])),
-    fan(any_tall(edit rng), pick(edit rng, [5, 7])),
-    trefoil(any_cluster(edit rng), any_eye(edit rng, 3)),
+  scallops: List<Figure> = [
+    tipped(fan(any_tall(edit rng), pick(edit rng, [5, 7, 7, 9, 9]))),
+    picot_fan(any_tall(edit rng), 2),
+    tipped(trefoil(any_cluster(edit rng), any_eye(edit rng, 3))),
   ]
-  scallops = Recipe.spaced(tipped(pick(edit rng, figures)), 1, 2)
-  List.filled(rng.between(0, 1), arches()) + [scallops]
+  List.filled(rng.between(0, 1), arches()) + [:scallops(pick(edit rng, scallops))]
 }

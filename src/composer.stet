@@ -17,8 +17,8 @@ pub type NothingFits {}
 // A band that has been worked, or none for the center, and the number of rounds before it.
 type Stage { band: Band?, start: Size }
 
-const ring_sizes: List<Chains> = [5, 6, 6, 7, 8, 8, 8, 9, 10, 10, 12, 12]
-const tries_per_band = 4
+const ring_sizes: List<Chains> = [6, 6, 7, 8, 8, 8, 9, 10, 12, 12]
+const tries_per_band = 8
 const tries_per_edging = 12
 
 // The search gives up after this many dead ends in which the work gets no larger than it has been.

@@ -7,8 +7,8 @@ import ./round { Round }
 // The numbers of chains to try in a gap. With 0, the figures touch.
 pub data Gap { fewest: Int, most: Int }
 
-// A motif whose groups have no links yet. `bars` is for the gaps between two tall figures.
-pub data Draft { motif: Motif, bars: Gap }
+// A motif whose groups have no links yet, and the chains to try in two kinds of gap.
+pub data Draft { motif: Motif, bars: Gap, slopes: Gap }
 
 // Every gap of one kind gets the same chain, which keeps a round symmetrical and easy to remember.
 type GapKind =
@@ -29,10 +29,12 @@ fn gap_kinds(groups: [Group]) -> List<GapKind> {
   })
 }
 
-table gap_for(kind: GapKind, bars: Gap) -> Gap {
-  :bar   | _ => bars
-  :slope | _ => Gap { fewest: 0, most: 7 }
-  :arch  | _ => Gap { fewest: 3, most: 9 }
+fn Draft.gap(self, kind: GapKind) -> Gap {
+  match kind {
+    :bar => @bars
+    :slope => @slopes
+    :arch => Gap { fewest: 3, most: 7 }
+  }
 }
 
 fn link(kind: GapKind, chains: Int) -> Part? {
@@ -51,7 +53,7 @@ fn linkings(draft: Draft) -> List<Motif> {
   var motifs: List<Motif> = [draft.motif]
   for kind in GapKind.all {
     if not kinds.has(kind) { continue }
-    gap = gap_for(kind, draft.bars)
+    gap = draft.gap(kind)
     motifs = motifs.flat_map(partial => List.filled_by(gap.most - gap.fewest + 1, extra => {
       var linked = copy partial
       for at, each in kinds {

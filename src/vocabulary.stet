@@ -15,6 +15,12 @@ pub fn trefoil(stitch: Stitch, eye: Chains) -> Figure {
   shell(stitch, 1, eye) + [:chain(eye), :stitch(stitch)]
 }
 
+// A fan with a chain between its stitches, and a picot on every other one.
+pub fn picot_fan(stitch: Stitch, picots: Int) -> Figure {
+  rib: List<Part> = [:chain(1), :stitch(stitch), :picot, :chain(1), :stitch(stitch)]
+  fan(stitch, 1) + rib.repeat(picots)
+}
+
 // Adds a picot to the middle of a figure.
 pub fn tipped(take figure: Figure) -> Figure {
   middle = figure.size.ceil_div(2)
@@ -26,6 +32,7 @@ pub type Recipe =
   | each(Figure)  // a figure in each opening
   | spaced(Figure, fewest: Int, most: Int)  // a figure, and then this many openings without one
   | apart(Figure)  // a figure in every other opening, skipping the rest
+  | scallops(Figure)  // a figure in every other opening, held down between
   | crown(Figure)  // a figure in each straight chain, such as a shell's eye
   | spread(Stitch)  // a stitch on each stitch of a fan, with chains between
   | taper  // the same without the chains, leaving out the fan's ends
@@ -36,6 +43,7 @@ pub fn Recipe.drafts(self, edge: Edge, gauge: Gauge) -> List<Draft> {
   unit = shortest_repeat(edge)
   motifs = match self {
     :each(figure) => alternations(unit, gauge, [figure])
+    :scallops(figure) => alternations(unit, gauge, [figure, fan(:single, 1)])
     :apart(figure) => alternations(unit, gauge, [figure, none])
     :spaced(figure, fewest, most) => {
       var all = List<Motif>()
@@ -55,7 +63,14 @@ pub fn Recipe.drafts(self, edge: Edge, gauge: Gauge) -> List<Draft> {
     :fill => [-1, 0, 1, 2].filter_map(extra => filled(unit, extra))
   }
 
-  motifs.filter(each => has_room(each, edge)).map(each => Draft { motif: each, bars: @bars() })
+  motifs
+    .filter(each => has_room(each, edge))
+    .map(each => Draft { motif: each, bars: @bars(), slopes: @slopes() })
+}
+
+// Scallops only stand out if they're close together.
+fn Recipe.slopes(self) -> Gap {
+  if self is :scallops(_) { Gap { fewest: 0, most: 2 } } else { Gap { fewest: 1, most: 5 } }
 }
 
 fn Recipe.bars(self) -> Gap {
@@ -64,7 +79,7 @@ fn Recipe.bars(self) -> Gap {
     :each(_) | :spaced(_, _, _) => Gap { fewest: 0, most: 5 }
     :apart(_) | :crown(_) => Gap { fewest: 2, most: 5 }
     :spread(_) => Gap { fewest: 1, most: 2 }
-    :taper | :fill => Gap { fewest: 0, most: 0 }
+    :taper | :fill | :scallops(_) => Gap { fewest: 0, most: 0 }
   }
 }
 
