@@ -24,3 +24,16 @@ test "the key has only the symbols that are used" {
   picture = svg(cluster_center(), "Doily")
   expect picture.contains("3-dc cluster (cl)") and not picture.contains("treble")
 }
+
+test "slip stitches can run on past the first repeat of the round before" {
+  var piece = cluster_center()
+  piece.work(Motif {
+    span: 4,
+    groups: [Group { anchor: 3, figure: fan(:double, 7), link: :chain(3) }],
+  })
+
+  (_, some(second)) = draw_rounds(piece).text().cut_text("round-2") else panic("it has two rounds")
+
+  // A ch-2, a cluster, half a ch-2 and the join
+  expect second.count(`class="slip"`) == 2 + 1 + 1 + 1
+}

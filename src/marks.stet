@@ -38,10 +38,10 @@ fn Mark.turned(self, angle: F64) -> Mark {
   }
 }
 
-// One repeat as it's drawn, which is what the next round stands on.
+// A round as it's drawn, apart from its beginning and its join. The next round stands on this.
 pub type Rim {
   start: F64,         // the angle at which the round begins
-  crests: List<F64>,  // the radius that each part reaches
+  crests: List<F64>,  // the radius that each part of a repeat reaches
   marks: List<Mark>,
 }
 
@@ -176,8 +176,17 @@ pub fn Rim.new(worked: Round, below: Rim) -> Rim {
   Rim {
     start: below.start + placement.start,
     crests,
-    marks: marks.map(mark => mark.turned(below.start)),
+    marks: around(marks, worked.repeats, below.start),
   }
+}
+
+fn around(repeat: [Mark], times: Int, start: F64) -> List<Mark> {
+  var marks = List<Mark>()
+  for at in 0..times {
+    marks.append(repeat.map(mark => mark.turned(start + tau * F64(at) / F64(times))))
+  }
+
+  marks
 }
 
 fn slip_at(spot: Spot) -> Mark { Mark { symbol: :slip, from: spot, to: spot } }
@@ -208,10 +217,6 @@ pub fn of_round(worked: Round, below: Rim) -> (List<Mark>, Rim) {
   var marks = List.filled_by(symbols.slipped_across(worked).size, at => slip_over(crossed[at + 1]))
   marks.append(lifted(first, symbols.lift_for(symbols.first_stitch(worked))))
   marks.extend(rim.marks[1..])
-  for repeat in 1..worked.repeats {
-    marks.append(rim.marks.map(mark => mark.turned(tau * F64(repeat) / F64(worked.repeats))))
-  }
-
   marks.push(slip_at(first.to.moved(-0.45, 0.3)))
   (marks, rim)
 }
