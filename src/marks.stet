@@ -63,30 +63,37 @@ pub fn Rim.of_ring(chains: Chains) -> Rim {
 const chain_drop = 0.12
 const foot_gap = 0.2
 
-// The foot and top of a stitch that's `height` tall, and whose top is at `angle`.
-fn stand(
-  placed: Placed,
-  angle: F64,
-  height: F64,
-  base: F64,
-  crest: F64,
-  stitch: Gauge,
-) -> (Spot, Spot) {
-  // A fan springs from one point, but a block that only fills its chain stands along it.
-  is_block = placed.group.link is none
-    and placed.under is :chain(_)
-    and placed.group.figure.sum(part => part.width(stitch))
-      <= placed.under.width(stitch) + 2 * stitch.width
-  spread = if is_block { 0.75 } else if placed.under.is_space() { 0.25 } else { 0.0 }
+// How widely a figure's feet are spread, compared with its tops. A fan springs from one point, but
+// a block that only fills its chain stands along it.
+fn stance(placed: Placed, size: Gauge) -> F64 {
+  excess = placed.group.figure.sum(part => part.width(size)) - placed.under.width(size)
+  match placed.under {
+    :chain(_) if placed.group.link is none and excess <= 2 * size.width => 0.75
+    :chain(_) | :arch(_) => 0.2
+    :stitch(_) | :picot => 0.0
+  }
+}
+
+// The foot and top of a group's part, if it's a stitch.
+fn stand(worked: Round, placed: Placed, at: Int, below: Rim) -> (Spot, Spot)? {
+  :stitch(stitch) = placed.group.parts()[at] else return none
+  base = F64(worked.below.radius) / F64(worked.gauge.width)
+  height = F64(worked.gauge.height_of(stitch)) / F64(worked.gauge.width)
+  angle = placed.angles[at]
   slide = if placed.under.is_space() { 0.5 * (placed.middle - placed.foot) } else { 0.0 }
-  foot = placed.foot + slide + (angle - placed.middle) * spread
+  foot = Spot {
+    angle: placed.foot + slide + (angle - placed.middle) * stance(placed, worked.gauge),
+    radius: below.crests[placed.group.anchor % below.crests.size] + foot_gap,
+  }
+
+  // A single crochet is drawn as a small upright cross, whatever its height.
+  if stitch is :single {
+    return (Spot { ..foot, angle }, Spot { angle, radius: foot.radius + 0.65 })
+  }
 
   // A stitch that leans doesn't reach as high, which is what rounds a fan.
-  lean = (angle - foot) * base / height
-  (
-    Spot { angle: foot, radius: crest + foot_gap },
-    Spot { angle, radius: base + height * max(1.0 - 0.27 * lean * lean, 0.5) },
-  )
+  lean = (angle - foot.angle) * base / height
+  (foot, Spot { angle, radius: base + height * max(1.0 - 0.24 * lean * lean, 0.5) })
 }
 
 // Evenly spaced points along a curve between two spots, whose middle is raised by `bulge`.
@@ -104,28 +111,6 @@ fn curve(from: Spot, to: Spot, bulge: F64, pieces: Int) -> List<Spot> {
     wanted = along[samples] * F64(piece) / F64(pieces)
     points[along.find_min_by(length => (length - wanted).abs()) else panic("there are samples")]
   })
-}
-
-// The foot and top of each of a repeat's parts that is a stitch.
-fn stitch_ends(worked: Round, placement: Layout, below: Rim) -> List<(Spot, Spot)?> {
-  width = F64(worked.gauge.width)
-  base = F64(worked.below.radius) / width
-  var ends = List<(Spot, Spot)?>()
-  for placed in placement.groups {
-    crest = below.crests[placed.group.anchor % below.crests.size]
-    for at, part in placed.group.parts() {
-      height = F64(part.height(worked.gauge)) / width
-      ends.push(
-        if part is :stitch(_) {
-          stand(placed, placed.angles[at], height, base, crest, worked.gauge)
-        } else {
-          none
-        }
-      )
-    }
-  }
-
-  ends
 }
 
 // The top of the nearest stitch from part `at` on, in the direction of `step`.
@@ -149,12 +134,19 @@ fn outline(worked: Round, parts: [Part], ends: [(Spot, Spot)?], at: Int) -> (Lis
   :chain(chains) | :arch(chains) =
     parts[at] else return ([before, before.moved(0.0, 1.5)], before.radius)
 
-  from = before.moved(0.4, -chain_drop)
-  to = after.moved(-0.4, -chain_drop)
+  from = before.moved(0.45, -chain_drop)
+  to = after.moved(-0.45, -chain_drop)
   level = (from.radius + to.radius) / 2.0
-  peak =
-    F64(worked.below.radius + parts[at].height(worked.gauge)) / F64(worked.gauge.width) - chain_drop
-  bulge = if parts[at] is :arch(_) { max(peak - level, 0.0) } else { 0.0 }
+
+  // An arch rises to its own height, and a straight chain toward its round's, if it's long enough.
+  (peak, give) = if parts[at] is :arch(_) {
+    (worked.below.radius + parts[at].height(worked.gauge), 0.5)
+  } else {
+    (worked.radius, 0.15)
+  }
+
+  bulge =
+    (F64(peak) / F64(worked.gauge.width) - chain_drop - level).clamp(0.0, give * F64(chains - 1))
   (curve(from, to, bulge, chains), level + bulge + chain_drop)
 }
 
@@ -165,7 +157,9 @@ fn along(made: [Symbol], spots: [Spot]) -> List<Mark> {
 pub fn Rim.new(worked: Round, below: Rim) -> Rim {
   placement = Layout(worked)
   parts = worked.motif.parts()
-  ends = stitch_ends(worked, placement, below)
+  ends = placement.groups.flat_map(
+    placed => List.filled_by(placed.angles.size, at => stand(worked, placed, at, below))
+  )
   var crests = List<F64>(), marks = List<Mark>()
   for at, part in parts {
     (spots, crest) = outline(worked, parts, ends, at)
@@ -204,7 +198,7 @@ fn slip_over(crossed: Mark) -> Mark {
 // The marks that take the place of a round's first stitch.
 fn lifted(first: Mark, lift: symbols.Lift) -> List<Mark> {
   aside = if lift.then.is_empty() { 0.0 } else { -0.55 }
-  spots = curve(first.from.moved(aside / 2.0, 0.0), first.to.moved(aside, 0.0), 0.0, lift.chains)
+  spots = curve(first.from.moved(aside, 0.0), first.to.moved(aside, 0.0), 0.0, lift.chains)
   along(List.filled(lift.chains, Symbol.chain), spots)
     + lift.then.map(symbol => Mark { ..first, symbol })
 }
