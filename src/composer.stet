@@ -22,7 +22,7 @@ const tries_per_band = 8
 const tries_per_edging = 12
 
 // The search gives up after this many dead ends in which the work gets no larger than it has been.
-const patience = 400
+const patience = 1_500
 
 // The same request always gives the same doily.
 pub fn compose(request: Request) -> Doily {
@@ -46,9 +46,10 @@ pub fn compose(request: Request) -> Doily {
         dead_ends = 0
       }
     } else {
-      // The longer it has been stuck, the further back the cause is likely to be.
+      // It goes back by 1, 2, 1, 4, 1, 2, 1, 8 … bands, so that each long retreat is followed by
+      // enough short ones to work out to the edge again.
       dead_ends += 1
-      kept = history.size - rng.between(1, 1 + dead_ends / 8)
+      kept = history.size - dead_ends.gcd(1 << 30)
       if kept > 0 {
         piece.unravel(history[kept].start)
         history.truncate(kept)
