@@ -1,0 +1,132 @@
+// A crocheter for the tests. She knows only the printed words, and follows them to the letter.
+
+pub data Worked {
+  places: List<Text> = [],       // what the next round can count, such as "dc" or "ch-5 sp"
+  made: Map<Text, Int> = Map(),  // all that the hook made, by its abbreviation
+  anchors: List<Int> = [],       // the places of the round before that were worked into
+}
+
+type Hook { below: List<Text>, at: Int = 0, slips: Int = 0, worked: Worked = Worked {} }
+
+// Works one round's sentence on these places. It panics if she can't do as she's told.
+pub fn follow(sentence: Str, below: [Text]) -> Worked {
+  var hook = Hook { below }
+  for phrase in phrases(unfold(sentence.lower_ascii())) { hook.obey(phrase) }
+  hook.worked
+}
+
+fn number(text: Str) -> Int { text.cut(' ').0.to_int() else panic("expected a number") }
+
+// Reads "3 dc" or "dc".
+fn quantity(text: Str) -> (Int, Str) {
+  (first, rest) = text.cut(' ')
+  if first.to_int() is some(count) and rest is some(name) { (count, name) } else { (1, text) }
+}
+
+// Writes the repeat out in full.
+fn unfold(sentence: Str) -> Text {
+  (opening, some(starred)) = sentence.cut('*') else return sentence.replace("; ", ", ")
+  clauses = starred.split_text("; ").list()
+  [repeated, again, join] = clauses else panic("expected a repeat and a join")
+  times = 1 + number(again.trim_prefix("rep from * "))
+  ending = match again.cut_text(", ").1 {
+    none => ""
+    some("then from * to ** once") => "{repeated.cut_text("**").0} "
+    some(phrase) => "{phrase}, "
+  }
+
+  "{opening}{"{repeated.replace("**", "")}, ".repeat(times)}{ending}{join}"
+}
+
+// Splits at the commas that aren't in brackets.
+fn phrases(text: Str) -> List<Text> {
+  var found = List<Text>(), start = 0, depth = 0
+  for at, byte in text.bytes {
+    if byte is '(' | '[' { depth += 1 }
+    if byte is ')' | ']' { depth -= 1 }
+    if byte == ',' and depth == 0 {
+      found.push(text[start..at])
+      start = at + 2
+    }
+  }
+
+  found + [text[start..]]
+}
+
+fn Hook.obey(edit self, phrase: Str) {
+  if phrase.trim_prefix("[").cut_text("] ") is (inner, some(times)) {
+    for each in phrases(inner).repeat(number(times)) { @obey(each) }
+  } else if phrase.starts_with("join with sl st in ") {
+    @worked.made.increment("sl st")
+  } else if phrase.strip_prefix("sl st in next ") is some(crossed) {
+    (count, name) = quantity(crossed)
+    for _ in 0..count { @slip(name) }
+  } else if phrase.strip_prefix("skip ") is some(skipped) {
+    (count, name) = quantity(skipped)
+    for _ in 0..count { @advance(name) }
+  } else if phrase.cut_text(" (counts as ") is (chains, some(name)) {
+    @make(chains)
+    @worked.places.push(name.trim_suffix(")"))
+    @worked.anchors.push(@at)
+  } else if phrase.cut_text(" in ") is (figure, some(target)) {
+    @work_into(figure, target)
+  } else {
+    expect phrase.starts_with("ch ")
+    @make(phrase)
+  }
+}
+
+fn Hook.work_into(edit self, figure: Str, target: Str) {
+  if target is "ring" | "same sp" | "same st" {
+    if target != "ring" { expect @below[@at].ends_with("sp") == target.ends_with("sp") }
+    @work_here(figure)
+    return
+  }
+
+  (count, name) = quantity(target.trim_prefix("each of ").trim_prefix("next "))
+  for _ in 0..count {
+    @advance(name)
+    expect @below[@at] == name
+    @work_here(figure)
+  }
+}
+
+fn Hook.work_here(edit self, figure: Str) {
+  if @worked.anchors.last() != @at { @worked.anchors.push(@at) }
+  for each in phrases(figure.trim_prefix("(").trim_suffix(")")) { @make(each) }
+}
+
+fn Hook.make(edit self, words: Str) {
+  if words.strip_prefix("ch ") is some(chains) {
+    @worked.made.get_or_insert("ch", 0) += number(chains)
+
+    // Chains before the first stitch only lift the hook.
+    if @worked.places.size > 0 { @worked.places.push("ch-{chains} sp") }
+    return
+  }
+
+  (count, name) = quantity(words)
+  @worked.made.get_or_insert(name, 0) += count
+  @worked.places.grow_by(count, name.trim_prefix("beg-"))
+}
+
+// Moves to the next space of any size, or to the next stitch of this kind.
+fn Hook.advance(edit self, name: Str) {
+  ahead = @below[@at + 1..].find_where(
+    place => place == name or (place.ends_with("sp") and name.ends_with("sp"))
+  )
+  @at += 1 + (ahead else panic("there's no such place left in the round"))
+}
+
+fn Hook.slip(edit self, name: Str) {
+  @slips += 1
+  @worked.made.increment("sl st")
+  var left = @slips
+  @at = 0
+  while left > 0 {
+    @at += 1
+    left -= @below[@at].strip_prefix("ch-").map(number) else 1
+  }
+
+  expect if name == "ch" { @below[@at].ends_with("sp") } else { @below[@at] == name }
+}

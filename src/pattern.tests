@@ -1,0 +1,130 @@
+// Checks every rule from the outside, by working the printed instructions and counting the chart.
+import math { tau }
+import ./chart
+import ./composer { Request }
+import ./crocheter { Worked }
+import ./gauge { Gauge }
+import ./instructions
+
+const chart_classes: List<(Text, Text)> = [
+  ("ch", "chain"),
+  ("sl st", "slip"),
+  ("sc", "single"),
+  ("dc", "double"),
+  ("tr", "treble"),
+  ("cl", "cluster"),
+  ("tr-cl", "treble_cluster"),
+  ("beg-cl", "first_cluster"),
+  ("beg-tr-cl", "first_treble_cluster"),
+  ("picot", "picot"),
+]
+
+fn drawn(svg: Str, id: Str) -> Map<Text, Int> {
+  group = (svg.cut_text("<g id=\"{id}\"").1 else panic("it isn't drawn")).cut_text("</g>").0
+  counts = chart_classes.map(((name, class)) => (name, group.count("class=\"{class}\"")))
+  expect counts.sum(pair => pair.1) == group.count("<path")
+  Map.of_pairs(counts.filter(pair => pair.1 > 0))
+}
+
+// A round's length and height, by the estimates that README.md gives.
+fn measure(places: [Text], size: Gauge) -> (F64, F64) {
+  (width, height) = (F64(size.width), F64(size.height))
+  var length = 0.0, highest = 0.0
+  for at, place in places {
+    (across, up) = match place[..] {
+      "picot" => (0.0, 0.0)
+      "sc" => (width, 0.4 * height)
+      "dc" | "cl" => (width, height)
+      "tr" | "tr-cl" => (width, 1.4 * height)
+      else => {
+        chain = width
+          * (place.trim_prefix("ch-").trim_suffix(" sp").to_float() else panic("it's a space"))
+        is_arch = places[at - 1] == "sc" or places[(at + 1) % places.size] == "sc"
+        if is_arch { (0.8 * chain, 0.4 * height + 0.3 * chain) } else { (chain, 0.0) }
+      }
+    }
+
+    length += across
+    highest = max(highest, up)
+  }
+
+  (length, highest)
+}
+
+fn expect_count(line: Str, worked: Worked) {
+  var total = 0
+  for entry in line.trim_prefix("  Count: ").trim_suffix(".").split_text(", ") {
+    (count, some(name)) = entry.cut(' ') else panic("expected a count and a name")
+    found = worked.places.count(place => place == name.trim_suffix("s"))
+    expect count.to_int() == found
+    total += found
+  }
+
+  expect total == worked.places.size
+}
+
+fn work_through(request: Request) {
+  piece = composer.compose(request)
+  svg = chart.svg(piece, "")
+  text = instructions.write(piece, "", :cm)
+  expect text.contains("Ring: Ch {piece.ring_chains}, join")
+  expect drawn(svg, "ring") == Map<Text, Int>.of_pairs([("ch", piece.ring_chains), ("sl st", 1)])
+
+  // The program rounds each size down to a micrometer, and this test doesn't.
+  rounding = 0.001
+  lines = text.lines()
+  var below = List<Text>(), done = 0, radius = F64(piece.ring_chains * request.gauge.width) / tau
+  for at, line in lines {
+    sentence = line.strip_prefix("Rnd {done + 1}: ") else continue
+    worked = crocheter.follow(sentence, below)
+    expect drawn(svg, "round-{done + 1}") == worked.made
+    expect_count(lines[at + 1], worked)
+
+    meant = piece.rounds[done]
+    anchors = List
+      .filled_by(meant.repeats, repeat => repeat * meant.motif.span)
+      .flat_map(start => meant.motif.groups.map(group => start + group.anchor))
+    if done > 0 { expect worked.anchors == anchors }
+
+    (length, height) = measure(worked.places, request.gauge)
+    radius += height
+    expect (length / (tau * radius) - 1.0).abs() <= F64(request.tolerance) / 100.0 + rounding
+    below = worked.places
+    done += 1
+  }
+
+  expect done == piece.rounds.size and done == svg.count("id=\"round-")
+  expect (2.0 * radius - F64(request.diameter)).abs()
+    <= F64(request.gauge.height) + 2.0 * radius * rounding
+}
+
+type Width = Int where 1_000 <= it <= 8_000
+type HeightPercent = Int where 150 <= it <= 400
+type StitchesAcross = Int where 14 <= it <= 50
+
+test "a pattern can be worked as it's written, lies flat and matches its chart" (
+  width: Width,
+  percent: HeightPercent,
+  across: StitchesAcross,
+  seed: Int,
+) {
+  set_time_limit(120s)
+  height = width * percent / 100
+  work_through(Request {
+    diameter: height * across,
+    gauge: Gauge { width, height },
+    tolerance: 5,
+    seed,
+  })
+}
+
+test "so can a large one, at a narrow or a wide tolerance" {
+  set_time_limit(120s)
+  size = Gauge { width: 2_000, height: 6_000 }
+  work_through(Request {
+    diameter: 480_000,
+    gauge: size,
+    tolerance: each(3, 5, 99),
+    seed: each(5, 7),
+  })
+}
