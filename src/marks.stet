@@ -30,6 +30,8 @@ pub fn Spot.toward(self, other: Spot, share: F64) -> Spot {
 // A stitch runs from its foot to its top, and a chain from one end to the other.
 pub data Mark { symbol: Symbol, from: Spot, to: Spot }
 
+spec fn count(marks: [Mark], symbol: Symbol) -> Int { marks.count(mark => mark.symbol == symbol) }
+
 fn Mark.turned(self, angle: F64) -> Mark {
   Mark {
     symbol: @symbol,
@@ -151,10 +153,21 @@ fn outline(worked: Round, parts: [Part], ends: [(Spot, Spot)?], at: Int) -> (Lis
 }
 
 fn along(made: [Symbol], spots: [Spot]) -> List<Mark> {
+  claim every symbol: Symbol { count(result, symbol) == symbols.count(made, symbol) }
+  claim result.size == made.size and every at, mark in result { mark.symbol == made[at] }
+
   List.filled_by(made.size, at => Mark { symbol: made[at], from: spots[at], to: spots[at + 1] })
 }
 
 pub fn Rim.new(worked: Round, below: Rim) -> Rim {
+  claim every symbol: Symbol {
+    count(result.marks, symbol)
+      == worked.repeats * symbols.count_in_parts(worked.motif.parts(), symbol)
+  }
+
+  claim result.marks.first() is some(mark)
+    and mark.symbol == symbols.symbol_for(symbols.first_stitch(worked))
+
   placement = Layout(worked)
   parts = worked.motif.parts()
   ends = placement.groups.flat_map(
@@ -162,6 +175,17 @@ pub fn Rim.new(worked: Round, below: Rim) -> Rim {
   )
   var crests = List<F64>(), marks = List<Mark>()
   for at, part in parts {
+    invariant every symbol: Symbol {
+      count(marks, symbol) == symbols.count_in_parts(parts[..at], symbol)
+    }
+
+    invariant if at == 0 {
+      marks.size == 0
+    } else {
+      marks.first() is some(mark)
+        and mark.symbol == symbols.symbol_for(symbols.first_stitch(worked))
+    }
+
     (spots, crest) = outline(worked, parts, ends, at)
     crests.push(crest)
     marks.append(along(symbols.of_part(part), spots))
@@ -174,9 +198,21 @@ pub fn Rim.new(worked: Round, below: Rim) -> Rim {
   }
 }
 
-fn around(repeat: [Mark], times: Int, start: F64) -> List<Mark> {
+fn around(repeat: [Mark], times: Size, start: F64) -> List<Mark> {
+  claim every symbol: Symbol { count(result, symbol) == times * count(repeat, symbol) }
+  claim if times > 0 and repeat.size > 0 {
+    result.size > 0 and result[0].symbol == repeat[0].symbol
+  }
+
   var marks = List<Mark>()
   for at in 0..times {
+    invariant every symbol: Symbol { count(marks, symbol) == at * count(repeat, symbol) }
+    invariant if at > 0 and repeat.size > 0 {
+      marks.size > 0 and marks[0].symbol == repeat[0].symbol
+    } else {
+      marks.size == 0
+    }
+
     marks.append(repeat.map(mark => mark.turned(start + tau * F64(at) / F64(times))))
   }
 
@@ -195,8 +231,20 @@ fn slip_over(crossed: Mark) -> Mark {
   slip_at(top.moved(0.0, 0.25))
 }
 
+// Slip stitches that travel on from this round's join.
+fn Rim.slips(self, total: Size) -> List<Mark> {
+  claim every symbol: Symbol {
+    count(result, symbol) == if symbol is :slip { total } else { 0 }
+  }
+
+  crossed = @marks.filter(mark => mark.symbol != :picot)
+  List.filled_by(total, at => slip_over(crossed[at + 1]))
+}
+
 // The marks that take the place of a round's first stitch.
 fn lifted(first: Mark, lift: symbols.Lift) -> List<Mark> {
+  claim every symbol: Symbol { count(result, symbol) == symbols.count_in_lift(lift, symbol) }
+
   aside = if lift.then.is_empty() { 0.0 } else { -0.55 }
   spots = curve(first.from.moved(aside, 0.0), first.to.moved(aside, 0.0), 0.0, lift.chains)
   along(List.filled(lift.chains, Symbol.chain), spots)
@@ -205,12 +253,26 @@ fn lifted(first: Mark, lift: symbols.Lift) -> List<Mark> {
 
 // Every mark of a round, in the order that it's worked, and the rim that it leaves.
 pub fn of_round(worked: Round, below: Rim) -> (List<Mark>, Rim) {
+  claim every symbol: Symbol {
+    count(result.0, symbol) == symbols.count_in_round(worked, symbol)
+  }
+
   rim = Rim(worked, below)
-  crossed = below.marks.filter(mark => mark.symbol != :picot)
-  first = rim.marks[0]
-  var marks = List.filled_by(symbols.slipped_across(worked).size, at => slip_over(crossed[at + 1]))
-  marks.append(lifted(first, symbols.lift_for(symbols.first_stitch(worked))))
-  marks.extend(rim.marks[1..])
-  marks.push(slip_at(first.to.moved(-0.45, 0.3)))
-  (marks, rim)
+  slips = below.slips(symbols.slipped_across(worked).size)
+  (begun_and_joined(rim.marks, slips, symbols.lift_for(symbols.first_stitch(worked))), rim)
+}
+
+fn begun_and_joined(plain: [Mark], slips: [Mark], lift: symbols.Lift) -> List<Mark> {
+  require plain.size > 0
+  claim every symbol: Symbol {
+    count(result, symbol)
+      == count(slips, symbol)
+        + symbols.count_in_lift(lift, symbol)
+        + count(plain, symbol)
+        - Int(symbol == plain[0].symbol)
+        + Int(symbol is :slip)
+  }
+
+  join = slip_at(plain[0].to.moved(-0.45, 0.3))
+  slips + lifted(plain[0], lift) + plain[1..] + [join]
 }

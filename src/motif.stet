@@ -45,7 +45,12 @@ pub fn Group.parts(self) -> List<Part> {
 // One repeat. It moves along `span` parts of the round before.
 pub data Motif { span: Int, groups: List<Group> } where groups.size > 0
 
-pub fn Motif.parts(self) -> List<Part> { @groups.flat_map(group => group.parts()) }
+pub fn Motif.parts(self) -> List<Part> {
+  claim result.size > 0 and result[0] == @groups[0].figure[0]
+
+  proof flat_map_join(@groups[..1], @groups[1..], group => group.parts())
+  @groups.flat_map(group => group.parts())
+}
 
 pub fn Motif.length(self, gauge: Gauge) -> Int { @parts().sum(part => part.width(gauge)) }
 

@@ -25,12 +25,56 @@ pub table symbol_for(stitch: Stitch) -> Symbol {
   :treble_cluster => :treble_cluster
 }
 
+pub spec fn count(made: [Symbol], symbol: Symbol) -> Int { made.count(each => each == symbol) }
+
+pub spec fn count_in_part(part: Part, symbol: Symbol) -> Int {
+  match part {
+    :stitch(stitch) => Int(symbol == symbol_for(stitch))
+    :chain(chains) | :arch(chains) => if symbol is :chain { chains } else { 0 }
+    :picot => Int(symbol is :picot)
+  }
+}
+
+pub spec fn count_in_parts(parts: [Part], symbol: Symbol) -> Int {
+  parts.sum(part => count_in_part(part, symbol))
+}
+
+pub spec fn count_in_lift(lift: Lift, symbol: Symbol) -> Int {
+  count(lift.then, symbol) + if symbol is :chain { lift.chains } else { 0 }
+}
+
+// How many of a symbol it takes to work a round. The chart and the script both claim this count.
+pub spec fn count_in_round(worked: Round, symbol: Symbol) -> Int {
+  first = first_stitch(worked)
+  slips = if symbol is :slip { slipped_across(worked).size + 1 } else { 0 }
+  worked.repeats * count_in_parts(worked.motif.parts(), symbol)
+    - Int(symbol == symbol_for(first))
+    + count_in_lift(lift_for(first), symbol)
+    + slips
+}
+
 pub fn of_part(part: Part) -> List<Symbol> {
+  claim every symbol: Symbol { count(result, symbol) == count_in_part(part, symbol) }
+  claim if part is :stitch(stitch) { result == [symbol_for(stitch)] }
+
   match part {
     :stitch(stitch) => [symbol_for(stitch)]
     :chain(chains) | :arch(chains) => List.filled(chains, Symbol.chain)
     :picot => [:picot]
   }
+}
+
+pub fn of_parts(parts: [Part]) -> List<Symbol> {
+  claim every symbol: Symbol { count(result, symbol) == count_in_parts(parts, symbol) }
+
+  var made = List<Symbol>()
+  for at, part in parts {
+    invariant every symbol: Symbol { count(made, symbol) == count_in_parts(parts[..at], symbol) }
+
+    made.append(of_part(part))
+  }
+
+  made
 }
 
 // A round's first stitch is replaced by chains that lift the hook, and then perhaps by a stitch.
@@ -67,7 +111,7 @@ pub fn used_in(rounds: [Round]) -> List<Symbol> {
   var used = Set.of([Symbol.chain, :slip])
   for worked in rounds {
     used.extend(lift_for(first_stitch(worked)).then)
-    used.extend(worked.motif.parts().flat_map(of_part))
+    used.extend(of_parts(worked.motif.parts()))
   }
 
   Symbol.all.filter(symbol => used.has(symbol))
