@@ -45,7 +45,14 @@ pub fn Group.parts(self) -> List<Part> {
 // One repeat. It moves along `span` parts of the round before.
 pub data Motif { span: Int, groups: List<Group> } where groups.size > 0
 
+pub spec fn parts_of(groups: [Group]) -> [Part] {
+  last = groups.last() else return []
+  unlinked = parts_of(groups[..groups.size - 1]) + last.figure
+  if last.link is some(link) { unlinked + [link] } else { unlinked }
+}
+
 pub fn Motif.parts(self) -> List<Part> {
+  claim result == parts_of(@groups)
   claim result.size > 0 and result[0] == @groups[0].figure[0]
 
   proof flat_map_join(@groups[..1], @groups[1..], group => group.parts())
