@@ -123,3 +123,9 @@ proof fn remainder_of_sum(a: Int, b: Int, size: Int) {
   require a >= 0, b >= 0, size > 0
   claim (a + b) % size == (a % size + b).floor_mod(size)
 }
+
+// The fraction that stands for 2π lets no ruffle through: the real one is from 6.28318 to 6.28319.
+pub proof fn fits_a_true_circle(round: Round) {
+  claim round.length * 100 * 100_000 <= 628_319 * round.radius * (100 + round.tolerance)
+  claim round.length * 100 * 100_000 >= 628_318 * round.radius * (100 - round.tolerance)
+}
