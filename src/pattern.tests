@@ -128,3 +128,23 @@ test "so can a large one, at a narrow or a wide tolerance" {
     seed: each(5, 7),
   })
 }
+
+test "measurements that no thread has give a sound pattern or none" {
+  set_time_limit(120s)
+  (diameter, width, height) = each(
+    (100, 100, 100),
+    (100, 100_000_000, 100_000_000),
+    (100_000_000, 100, 100_000_000),
+    (100_000_000, 100_000_000, 100),
+    (100_000_000, 2_000_000, 5_000_000),
+    (100_000, 5_000, 2_000),
+    (100_000, 100, 5_000),
+  )
+  size = Gauge { width, height }
+  work_through(Request {
+    diameter,
+    gauge: size,
+    tolerance: each(1, 99),
+    seed: -1,
+  }) catch composer.NothingFits {} {}
+}

@@ -1,9 +1,16 @@
 #!/bin/sh
-# Runs the built program, $PROGRAM, in an empty folder.
+# Runs the built program, $PROGRAM, in an empty folder, on a doily and on a tablecloth.
 set -eu
 
-"$PROGRAM" --diameter 20cm --width 2mm --height 5mm --seed 1 --chart doily.svg > doily.txt
-grep -q '^Fasten off' doily.txt
-test "$(grep -c '^Rnd ' doily.txt)" = "$(grep -c '<g id="round-' doily.svg)"
+for diameter in 20cm 200cm; do
+  "$PROGRAM" --diameter $diameter --width 2mm --height 5mm --seed 1 --chart doily.svg > doily.txt
+  grep -q '^Fasten off' doily.txt
+  test "$(grep -c '^Rnd ' doily.txt)" = "$(grep -c '<g id="round-' doily.svg)"
+  test "$(tail -n 1 doily.svg)" = '</svg>'
+  if grep -qiE 'nan|inf' doily.svg; then
+    echo "the $diameter chart has a symbol with no position"
+    exit 1
+  fi
+done
 
 "$PROGRAM" --help | grep -q usage
