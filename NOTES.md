@@ -11,3 +11,13 @@
 3. No round ruffles or cups: its estimated length is within the tolerance of the circle it lies on.
 4. The chart and the written instructions have the same stitches in every round.
 5. The doily is the size I asked for, or I'm told that there's none. I never get half a pattern.
+
+## Other rules that a crocheter would notice
+- A length is from 0.1 mm to 100 m, and is rounded to a micrometer. The instructions use the diameter's unit.
+- The diameter leaves out the picots.
+- A doily has a chain ring, a center round and a scalloped edging at least. Only the edging has picots.
+- The whole design repeats at least five times, and is the same in a mirror, so a left-handed crocheter can use the same instructions.
+- A round of the right length is still passed over if a fan is too wide for its stitches, a figure leans far from its anchor, or a space is overcrowded.
+- The work is never turned or cut. Each round is joined with a slip stitch, and the next slips along to its first anchor.
+- A round's printed count takes its beginning chain or cluster as the stitch that it stands for. The chart draws it as it's worked.
+- The chart replaces any file of its name. If no doily is found nothing is written, and if the chart can't be saved no instructions are printed.
