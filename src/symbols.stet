@@ -68,11 +68,7 @@ pub fn of_parts(parts: [Part]) -> List<Symbol> {
   claim every symbol: Symbol { count(result, symbol) == count_in_parts(parts, symbol) }
 
   var made = List<Symbol>()
-  for at, part in parts {
-    invariant every symbol: Symbol { count(made, symbol) == count_in_parts(parts[..at], symbol) }
-
-    made.append(of_part(part))
-  }
+  for part in parts { made.append(of_part(part)) }
 
   made
 }
