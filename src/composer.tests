@@ -24,3 +24,12 @@ test "a seed repeats its doily, and another seed gives another" {
 test "a doily that has no room for a center and an edging is refused" {
   expect compose(request_for(each(100, 15_000), 1)) fails NothingFits {}
 }
+
+test "every round goes around with the center, and reads the same backward" {
+  piece = compose(request_for(250_000, each(0..8)))
+  for worked in piece.rounds {
+    expect worked.repeats % symmetry.sectors(piece) == 0
+    parts = worked.motif.parts().filter(part => part != :picot)
+    expect List.filled_by(parts.size, at => parts[at..] + parts[..at]).has(parts.reversed())
+  }
+}
