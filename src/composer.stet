@@ -29,7 +29,7 @@ pub fn compose(request: Request) -> Doily {
   claim if succeeds {
     result.gauge == request.gauge
       and result.tolerance == request.tolerance
-      and (result.diameter() - request.diameter).abs() <= request.gauge.height
+      and (2 * result.radius() - request.diameter).abs() <= request.gauge.height
   }
 
   var rng = random.new(request.seed), piece = new_ring(request, edit rng)
@@ -101,7 +101,7 @@ fn weight(band: Band, history: [Stage]) -> F64 {
 }
 
 fn add_edging(edit piece: Doily, diameter: Int, edit rng: Rng) -> Bool {
-  claim if result { (piece.diameter() - diameter).abs() <= piece.gauge.height }
+  claim if result { (2 * piece.radius() - diameter).abs() <= piece.gauge.height }
 
   // No edging is deeper than the highest arch with a treble on top.
   deepest = Part.arch(12).height(piece.gauge) + piece.gauge.height_of(:treble)
@@ -126,7 +126,7 @@ fn attempt(
   largest: Int,
   edit rng: Rng,
 ) -> Bool {
-  claim if result { smallest <= piece.diameter() <= largest }
+  claim if result { smallest <= 2 * piece.radius() <= largest }
 
   start = piece.rounds.size
   for recipe in recipes {

@@ -21,7 +21,15 @@ pub fn Doily.edge(self) -> Edge {
   if @rounds.last() is some(last) { last.edge() } else { Edge.ring(@ring_chains, @gauge) }
 }
 
-pub fn Doily.diameter(self) -> Int { 2 * @edge().radius }
+pub spec fn Doily.radius(self) -> Int {
+  if @rounds.last() is some(last) { last.radius } else { Edge.ring(@ring_chains, @gauge).radius }
+}
+
+pub fn Doily.diameter(self) -> Int {
+  claim result == 2 * @radius()
+
+  2 * @edge().radius
+}
 
 // Fails with a Rejection if the motif breaks a rule.
 pub fn Doily.work(edit self, next: Motif) {

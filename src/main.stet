@@ -3,6 +3,7 @@ import cli
 import io
 import ./chart
 import ./composer { Request }
+import ./doily { Doily }
 import ./gauge { Gauge, Length }
 import ./instructions
 import ./round { Tolerance }
@@ -25,7 +26,44 @@ Options is cli.Cli {
   tolerance as "--tolerance PERCENT"
 }
 
+spec fn is_as_asked(piece: Doily, options: Options) -> Bool {
+  piece.gauge.width == options.width.microns
+    and piece.gauge.height == options.height.microns
+    and piece.tolerance == options.tolerance
+    and (2 * piece.radius() - options.diameter.microns).abs() <= options.height.microns
+}
+
+// The chart is of the doily that she asked for, and goes where she asked.
+claim before chart.svg(piece, _) {
+  any cli.read<Options>(_, _, _, _, _) returned options { is_as_asked(piece, options) }
+}
+
+claim before io.save(path, saved, _) {
+  (any cli.read<Options>(_, _, _, _, _) returned options { path == options.chart.path() })
+    and any chart.svg(_, _) returned picture { saved == picture.bytes }
+}
+
+// The instructions are for that same doily, in her unit, and are only printed once it's saved.
+claim before instructions.write(piece, title, unit) {
+  (any chart.svg(drawn, heading) returned _ { drawn == piece and heading == title })
+    and any cli.read<Options>(_, _, _, _, _) returned options { unit == options.diameter.unit }
+}
+
+claim before io.write_stdout(_) { io.save returned _ }
+claim never uses files except [io.save]
+
 fn main() -> u8 {
+  // Success means a whole pattern.
+  claim if result == 0 {
+    io.save returned _
+      and any instructions.write(_, _, _) returned text { io.printed() == text.bytes }
+  }
+
+  claim chart.svg.calls.size <= 1
+  claim (result == 0) == (io.write_stdout returned _)
+  claim (result == 1) == (composer.compose failed _)
+  claim if result is 1 | 2 { io.save never called and io.write_stdout never called }
+
   options = cli.read<Options>("doily") catch e { return cli.report(e) }
   request = Request {
     diameter: options.diameter.microns,

@@ -55,3 +55,23 @@ test "there are no instructions without a chart" with scenarios {
       and run.stderr.contains("couldn't save the chart")
   })
 }
+
+test "the chart replaces a file of its name, whole or not at all" with scenarios {
+  set_time_limit(120s)
+  with_tool(() => {
+    command = "--diameter 6cm {thread} --seed 1 --chart old.svg"
+    scenarios.check_all_or_nothing(command)
+    expect run_command(command).exit_code == 0
+    expect read_file("old.svg") is some(picture)
+      and picture.starts_with("<svg ")
+      and picture.ends_with("</svg>\n")
+  })
+}
+
+test "instructions that can't be printed are reported" with scenarios {
+  with_tool(() => {
+    run = scenarios.start_command("--diameter 8cm {thread} --seed 1 --chart a.svg")
+    run.close_output()
+    expect run.wait_for_exit(1m) == 3 and run.stderr().contains("instructions are incomplete")
+  })
+}
