@@ -17,6 +17,33 @@ test "it saves a chart and prints instructions, under one title" with scenarios 
   })
 }
 
+test "the pattern answers each option, in the diameter's unit" with scenarios {
+  (arguments, diameter, height, swatch, tolerance) = each(
+    ("--diameter 15cm {thread}", 15.0, 0.5, "2 cm long, and 10 rows of dc are 5 cm", 5),
+    (
+      "--diameter 5in --width 2.54mm --height 0.635cm --tolerance 4",
+      5.0,
+      0.25,
+      "1 in long, and 10 rows of dc are 2.5 in",
+      4,
+    ),
+    (
+      "--diameter 70mm --width 0.1in --height 6mm --tolerance 30",
+      70.0,
+      6.0,
+      "25.4 mm long, and 10 rows of dc are 60 mm",
+      30,
+    ),
+  )
+  with_tool(() => {
+    run = run_command("{arguments} --seed 1 --chart a.svg")
+    size = run.stdout.cut_text("Size: about ").1 else panic("it gives a size")
+    expect size.cut(' ').0.to_float() is some(across) and (across - diameter).abs() <= height
+    expect run.stdout.contains("10 ch are {swatch} high.")
+    expect run.stdout.contains("within {tolerance}% of its circle")
+  })
+}
+
 test "the number in the title makes the same doily again" with scenarios {
   with_tool(() => {
     first = run_command("--diameter 8cm {thread} --chart a.svg")

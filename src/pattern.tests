@@ -3,7 +3,7 @@ import math { tau }
 import ./chart
 import ./composer { Request }
 import ./crocheter { Worked }
-import ./gauge { Gauge }
+import ./gauge { Gauge, Unit }
 import ./instructions
 
 const chart_classes: List<(Text, Text)> = [
@@ -63,15 +63,53 @@ fn expect_count(line: Str, worked: Worked) {
   expect total == worked.places.size
 }
 
-fn work_through(request: Request) {
+// The program rounds each size down to a micrometer, and these tests don't.
+const rounding = 0.001
+
+table ruler(unit: Unit) -> (Str, F64) {
+  :mm   => ("mm", 1_000.0)
+  :cm   => ("cm", 10_000.0)
+  :inch => ("in", 25_400.0)
+}
+
+// Each # in the wording stands for one of the sizes, to the nearest hundredth of the unit.
+fn expect_sizes(line: Str, wording: Str, microns: [F64], unit: Unit) {
+  (suffix, scale) = ruler(unit)
+  expected = wording.replace("#", "# {suffix}")
+  words = line.words().list()
+  expect words.size == expected.words().count()
+
+  var found = 0
+  for at, word in expected.words().list() {
+    if word == "#" {
+      size = microns[found] / scale
+      expect words[at].to_float() is some(shown) and (shown - size).abs() <= 0.005 + size * rounding
+      found += 1
+    } else {
+      expect words[at] == word
+    }
+  }
+}
+
+fn expect_heading(lines: [Str], request: Request, radius: F64, rounds: Int, unit: Unit) {
+  expect_sizes(lines[2], "Size: about # across, in {rounds} rounds.", [2.0 * radius], unit)
+  expect_sizes(
+    lines[3],
+    "Gauge: 10 dc or 10 ch are # long, and 10 rows of dc are # high.",
+    [F64(10 * request.gauge.width), F64(10 * request.gauge.height)],
+    unit,
+  )
+  expect lines[4]
+    == "Flatness: each round's estimated length is within {request.tolerance}% of its circle."
+}
+
+fn work_through(request: Request, unit: Unit = :cm) {
   piece = composer.compose(request)
   svg = chart.svg(piece, "")
-  text = instructions.write(piece, "", :cm)
+  text = instructions.write(piece, "", unit)
   expect text.contains("Ring: Ch {piece.ring_chains}, join")
   expect drawn(svg, "ring") == Map<Text, Int>.of_pairs([("ch", piece.ring_chains), ("sl st", 1)])
 
-  // The program rounds each size down to a micrometer, and this test doesn't.
-  rounding = 0.001
   lines = text.lines()
   var below = List<Text>(), done = 0, radius = F64(piece.ring_chains * request.gauge.width) / tau
   for at, line in lines {
@@ -89,11 +127,13 @@ fn work_through(request: Request) {
     (length, height) = measure(worked.places, request.gauge)
     radius += height
     expect (length / (tau * radius) - 1.0).abs() <= F64(request.tolerance) / 100.0 + rounding
+    expect_sizes(lines[at + 2], "Length: #, on a circle of #.", [length, tau * radius], unit)
     below = worked.places
     done += 1
   }
 
   expect done == piece.rounds.size and done == svg.count("id=\"round-")
+  expect_heading(lines, request, radius, done, unit)
   expect (2.0 * radius - F64(request.diameter)).abs()
     <= F64(request.gauge.height) + 2.0 * radius * rounding
 }
@@ -107,15 +147,12 @@ test "a pattern can be worked as it's written, lies flat and matches its chart" 
   percent: HeightPercent,
   across: StitchesAcross,
   seed: Int,
+  unit: Unit,
 ) {
   set_time_limit(120s)
   height = width * percent / 100
-  work_through(Request {
-    diameter: height * across,
-    gauge: Gauge { width, height },
-    tolerance: 5,
-    seed,
-  })
+  size = Gauge { width, height }
+  work_through(Request { diameter: height * across, gauge: size, tolerance: 5, seed }, unit)
 }
 
 test "so can a large one, at a narrow or a wide tolerance" {

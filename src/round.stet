@@ -96,7 +96,14 @@ pub fn Round.edge(self) -> Edge {
   Edge { parts: @motif.parts(), repeats: @repeats, radius: @radius }
 }
 
-pub fn Round.circumference(self) -> Int { 710 * @radius / 113 }
+pub fn Round.circumference(self) -> Int {
+  // It's that of a true circle, rounded down.
+  claim if @radius > 0 {
+    628_318 * @radius - 100_000 < result * 100_000 <= 628_319 * @radius
+  }
+
+  710 * @radius / 113
+}
 
 // How much longer the round is than its circle, as a fraction. It's negative for a short round.
 pub fn Round.ease(self) -> F64 { F64(@length) / F64(@circumference()) - 1.0 }
