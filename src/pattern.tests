@@ -1,29 +1,40 @@
 // Checks every rule from the outside, by working the printed instructions and counting the chart.
 import math { tau }
 import ./chart
+import ./chart_reader
 import ./composer { Request }
 import ./crocheter { Worked }
 import ./gauge { Gauge, Unit }
 import ./instructions
 
-const chart_classes: List<(Text, Text)> = [
+const full_names: List<(Text, Text)> = [
   ("ch", "chain"),
-  ("sl st", "slip"),
-  ("sc", "single"),
-  ("dc", "double"),
-  ("tr", "treble"),
-  ("cl", "cluster"),
-  ("tr-cl", "treble_cluster"),
-  ("beg-cl", "first_cluster"),
-  ("beg-tr-cl", "first_treble_cluster"),
-  ("picot", "picot"),
+  ("sl st", "slip stitch"),
+  ("sc", "single crochet"),
+  ("dc", "double crochet"),
+  ("tr", "treble crochet"),
+  ("cl", "3-dc cluster"),
+  ("tr-cl", "3-tr cluster"),
+  ("beg-cl", "2-dc cluster"),
+  ("beg-tr-cl", "2-tr cluster"),
+  ("picot", "ch-3 picot"),
 ]
 
 fn drawn(svg: Str, id: Str) -> Map<Text, Int> {
-  group = (svg.cut_text("<g id=\"{id}\"").1 else panic("it isn't drawn")).cut_text("</g>").0
-  counts = chart_classes.map(((name, class)) => (name, group.count("class=\"{class}\"")))
-  expect counts.sum(pair => pair.1) == group.count("<path")
-  Map.of_pairs(counts.filter(pair => pair.1 > 0))
+  var counts = Map<Text, Int>()
+  for sign in chart_reader.signs(svg, id) { counts.increment(sign.name) }
+  counts
+}
+
+// The chart's key and the written one both explain just the stitches that she made.
+fn expect_keys(svg: Str, text: Str, used: Set<Text>) {
+  entries = full_names.filter(entry => used.has(entry.0))
+  expect chart_reader.signs(svg, "key").map(sign => sign.name) == entries.map(entry => entry.0)
+  expect chart_reader.captions(svg) == entries.map(((short, long)) => "{long} ({short})")
+
+  key = (text.cut_text("(US terms)\n").1 else panic("there's a key")).cut_text("\n\n").0
+  expect key.lines().map(line => line.cut(':').0.words().list().join(" "))
+    == entries.map(((short, long)) => "{short} {long}") + ["sp the space under a chain"]
 }
 
 // A round's length and height, by the estimates that README.md gives.
@@ -112,11 +123,13 @@ fn work_through(request: Request, unit: Unit = :cm) {
 
   lines = text.lines()
   var below = List<Text>(), done = 0, radius = F64(piece.ring_chains * request.gauge.width) / tau
+  var used = Set<Text>()
   for at, line in lines {
     sentence = line.strip_prefix("Rnd {done + 1}: ") else continue
     worked = crocheter.follow(sentence, below)
     expect drawn(svg, "round-{done + 1}") == worked.made
     expect_count(lines[at + 1], worked)
+    used.extend(worked.made.keys())
 
     meant = piece.rounds[done]
     anchors = List
@@ -134,6 +147,7 @@ fn work_through(request: Request, unit: Unit = :cm) {
 
   expect done == piece.rounds.size and done == svg.count("id=\"round-")
   expect_heading(lines, request, radius, done, unit)
+  expect_keys(svg, text, used)
   expect (2.0 * radius - F64(request.diameter)).abs()
     <= F64(request.gauge.height) + 2.0 * radius * rounding
 }

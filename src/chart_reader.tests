@@ -1,0 +1,136 @@
+// Reads a chart for the tests as a crocheter does, by its shapes and where they stand. It never
+// looks at a symbol's class, and it panics at anything that she wouldn't recognize.
+
+pub data Point { x: F64, y: F64 }
+
+const origin = Point { x: 0.0, y: 0.0 }
+
+pub fn Point.distance(self, other: Point) -> F64 { (@x - other.x).hypot(@y - other.y) }
+
+fn Point.plus(self, x: F64, y: F64) -> Point { Point { x: @x + x, y: @y + y } }
+
+fn Point.toward(self, other: Point, share: F64) -> Point {
+  @plus((other.x - @x) * share, (other.y - @y) * share)
+}
+
+// A symbol on the chart, under the abbreviation that its shape stands for.
+pub data Sign { name: Text }
+
+data Line { from: Point, to: Point }
+data Post { foot: Point, bend: Point, top: Point }
+data Arc { center: Point, across: F64, up: F64 }  // half an oval
+data Strokes { lines: List<Line> = [], posts: List<Post> = [], arcs: List<Arc> = [] }
+
+fn Line.middle(self) -> Point { @from.toward(@to, 0.5) }
+
+fn Line.is_level(self) -> Bool { @from.y == @to.y and (@from.x - @to.x).abs() >= 4.0 }
+
+fn Line.is_upright(self) -> Bool { @from.x == @to.x and (@from.y - @to.y).abs() >= 4.0 }
+
+fn Line.slashes(self, post: Post) -> Bool {
+  waist = post.foot.toward(post.top, 0.5).toward(post.bend, 0.5)
+  @from.y != @to.y and @from.x < waist.x < @to.x and post.top.y < @middle().y < post.foot.y
+}
+
+// The pen is too thick to leave much of a hole in one this small.
+fn Arc.is_dot(self) -> Bool { @across == @up and @up < 1.5 }
+
+fn between(text: Str, before: Str, after: Str) -> Text {
+  (text.cut_text(before).1 else panic("it isn't on the chart")).cut_text(after).0
+}
+
+fn numbers(text: Str) -> List<F64> {
+  text.words().map(word => word.to_float() else panic("expected a number"))
+}
+
+fn trace_path(path: Str) -> Strokes {
+  var strokes = Strokes {}, pen = origin, rest = path
+  while not rest.is_empty() {
+    end = 1 + (rest[1..].bytes.find_where(byte => byte.is_letter()) else rest.size - 1)
+    from = pen
+    match (rest[0], numbers(rest[1..end])) {
+      ('M', [x, y]) => pen = Point { x, y }
+      ('m', [x, y]) | ('l', [x, y]) => pen = pen.plus(x, y)
+      ('h', [x]) => pen = pen.plus(x, 0.0)
+      ('v', [y]) => pen = pen.plus(0.0, y)
+      ('Q', [bend_x, bend_y, x, y]) => {
+        pen = Point { x, y }
+        strokes.posts.push(Post { foot: from, bend: Point { x: bend_x, y: bend_y }, top: pen })
+      }
+      ('a', [across, up, _, _, _, x, y]) => {
+        pen = pen.plus(x, y)
+        strokes.arcs.push(Arc { center: from.toward(pen, 0.5), across, up })
+      }
+      else => panic("expected a line, a curve or an arc")
+    }
+
+    // A line that's drawn over another can't be counted.
+    if rest[0] is 'l' | 'h' | 'v' { strokes.lines.push_unique(Line { from, to: pen }) }
+    rest = rest[end..]
+  }
+
+  strokes
+}
+
+// Each post has a slash for each time that the yarn goes over the hook.
+table tall_stitch(posts: Int, slashes: Int) -> Str? {
+  1 | 1 => "dc"
+  1 | 2 => "tr"
+  2 | 1 => "beg-cl"
+  2 | 2 => "beg-tr-cl"
+  3 | 1 => "cl"
+  3 | 2 => "tr-cl"
+  _ | _ => none
+}
+
+// Posts rise from one foot to a bar.
+fn Strokes.name_of_posts(self) -> Str? {
+  first = @posts[0]
+  slashes = @lines.count(line => line.slashes(first))
+  is_sound = @arcs.is_empty()
+    and @lines.size == 1 + slashes * @posts.size
+    and @lines.any(line => line.is_level() and line.middle().distance(first.top) < 0.1)
+    and @lines.all(line => @posts.count(post => line.slashes(post)) <= 1)
+    and @posts.all(post => post.foot == origin and post.top == first.top)
+    and @posts.all(post => @lines.count(line => line.slashes(post)) == slashes)
+  if is_sound { tall_stitch(@posts.size, slashes) } else { none }
+}
+
+fn Strokes.name_of_ovals(self) -> Str? {
+  if @arcs.is_empty() or @arcs.size % 2 != 0 { return none }
+  match @arcs.count(arc => not arc.is_dot()) {
+    0 => "sl st"
+    2 => "ch"
+    6 => "picot"
+    else => none
+  }
+}
+
+fn Strokes.name(self) -> Str? {
+  if not @posts.is_empty() { return @name_of_posts() }
+  if @lines.is_empty() { return @name_of_ovals() }
+
+  is_cross = @arcs.is_empty()
+    and @lines is [first, second]
+    and first.is_level()
+    and second.is_upright()
+    and first.middle().distance(second.middle()) < 0.1
+  if is_cross { "sc" } else { none }
+}
+
+fn read_sign(tag: Str) -> Sign {
+  strokes = trace_path(between(tag, ` d="`, `"`))
+  Sign { name: strokes.name() else panic("no stitch has this shape") }
+}
+
+fn group(svg: Str, id: Str) -> Text { between(svg, "<g id=\"{id}\"", "</g>") }
+
+// The symbols of the ring, a round or the key, in the order that they're drawn.
+pub fn signs(svg: Str, id: Str) -> List<Sign> {
+  group(svg, id).split_text("<path").list()[1..].map(read_sign)
+}
+
+// The words beside each of the key's symbols.
+pub fn captions(svg: Str) -> List<Text> {
+  group(svg, "key").split_text("<text").list()[1..].map(tag => between(tag, ">", "<"))
+}
