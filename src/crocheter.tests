@@ -1,17 +1,30 @@
 // A crocheter for the tests. She knows only the printed words, and follows them to the letter.
 
-pub data Worked {
-  places: List<Text> = [],       // what the next round can count, such as "dc" or "ch-5 sp"
-  made: Map<Text, Int> = Map(),  // all that the hook made, by its abbreviation
-  anchors: List<Int> = [],       // the places of the round before that were worked into
+// One stitch, chain or picot.
+pub data Step {
+  name: Text,
+  place: Int? = none,  // the place of its own round that it makes, or is a part of
 }
 
-type Hook { below: List<Text>, at: Int = 0, slips: Int = 0, worked: Worked = Worked {} }
+pub data Worked {
+  places: List<Text> = [],  // what the next round can count, such as "dc" or "ch-5 sp"
+  steps: List<Step> = [],   // all that the hook made, in order
+  anchors: List<Int> = [],  // the places of the round before that were worked into
+}
+
+type Hook {
+  below: List<Text>,
+  at: Int = 0,
+  chains_ahead: Int = 0,  // what's left of the space that slip stitches have reached
+  worked: Worked = Worked {},
+}
 
 // Works one round's sentence on these places. It panics if she can't do as she's told.
 pub fn follow(sentence: Str, below: [Text]) -> Worked {
   var hook = Hook { below }
-  for phrase in phrases(unfold(sentence.lower_ascii())) { hook.obey(phrase) }
+  (work, join) = unfold(sentence.lower_ascii()).cut_text(", join with sl st in ")
+  for phrase in phrases(work) { hook.obey(phrase) }
+  hook.join(join else panic("the round isn't joined"))
   hook.worked
 }
 
@@ -56,8 +69,6 @@ fn phrases(text: Str) -> List<Text> {
 fn Hook.obey(edit self, phrase: Str) {
   if phrase.trim_prefix("[").cut_text("] ") is (inner, some(times)) {
     for each in phrases(inner).repeat(number(times)) { @obey(each) }
-  } else if phrase.starts_with("join with sl st in ") {
-    @worked.made.increment("sl st")
   } else if phrase.strip_prefix("sl st in next ") is some(crossed) {
     (count, name) = quantity(crossed)
     for _ in 0..count { @slip(name) }
@@ -78,6 +89,7 @@ fn Hook.obey(edit self, phrase: Str) {
 
 fn Hook.work_into(edit self, figure: Str, target: Str) {
   if target is "ring" | "same sp" | "same st" {
+    expect (target == "ring") == @below.is_empty()
     if target != "ring" { expect @below[@at].ends_with("sp") == target.ends_with("sp") }
     @work_here(figure)
     return
@@ -98,7 +110,7 @@ fn Hook.work_here(edit self, figure: Str) {
 
 fn Hook.make(edit self, words: Str) {
   if words.strip_prefix("ch ") is some(chains) {
-    @worked.made.get_or_insert("ch", 0) += number(chains)
+    @worked.steps.grow_by(number(chains), Step { name: "ch", place: @worked.places.size })
 
     // Chains before the first stitch only lift the hook.
     if @worked.places.size > 0 { @worked.places.push("ch-{chains} sp") }
@@ -106,8 +118,10 @@ fn Hook.make(edit self, words: Str) {
   }
 
   (count, name) = quantity(words)
-  @worked.made.get_or_insert(name, 0) += count
-  @worked.places.grow_by(count, name.trim_prefix("beg-"))
+  for _ in 0..count {
+    @worked.steps.push(Step { name, place: @worked.places.size })
+    @worked.places.push(name.trim_prefix("beg-"))
+  }
 }
 
 // Moves to the next space of any size, or to the next stitch of this kind.
@@ -118,15 +132,39 @@ fn Hook.advance(edit self, name: Str) {
   @at += 1 + (ahead else panic("there's no such place left in the round"))
 }
 
+fn size_of(place: Str) -> Int { place.strip_prefix("ch-").map(number) else 1 }
+
 fn Hook.slip(edit self, name: Str) {
-  @slips += 1
-  @worked.made.increment("sl st")
-  var left = @slips
-  @at = 0
-  while left > 0 {
+  if @chains_ahead == 0 {
     @at += 1
-    left -= @below[@at].strip_prefix("ch-").map(number) else 1
+    @chains_ahead = size_of(@below[@at])
   }
 
+  @chains_ahead -= 1
+  @worked.steps.push(Step { name: "sl st" })
   expect if name == "ch" { @below[@at].ends_with("sp") } else { @below[@at] == name }
+}
+
+// How a round that begins with this stitch is begun and joined, as any book of stitches has it.
+table custom(first: Str) -> (Str, Str)? {
+  "sc"    => ("ch sc", "first sc.")
+  "dc"    => ("ch ch ch", "top of beginning ch-3.")
+  "tr"    => ("ch ch ch ch", "top of beginning ch-4.")
+  "cl"    => ("ch ch beg-cl", "top of beg-cl.")
+  "tr-cl" => ("ch ch ch beg-tr-cl", "top of beg-tr-cl.")
+  else    => none
+}
+
+// The next round counts from this one's first place, so that's where the join has to go.
+fn Hook.join(edit self, target: Str) {
+  (beginning, top) = custom(@worked.places[0]) else panic("a round begins with a stitch")
+  expect @worked.steps.filter(step => step.place == 0).map(step => step.name).join(" ") == beginning
+  expect target == top
+
+  // A round that was begun in a space has to stand at its middle, like the other repeats.
+  if not @below.is_empty() {
+    expect @chains_ahead == size_of(@below[@worked.anchors[0]]) / 2
+  }
+
+  @worked.steps.push(Step { name: "sl st" })
 }

@@ -20,16 +20,12 @@ const full_names: List<(Text, Text)> = [
   ("picot", "ch-3 picot"),
 ]
 
-fn drawn(svg: Str, id: Str) -> Map<Text, Int> {
-  var counts = Map<Text, Int>()
-  for sign in chart_reader.signs(svg, id) { counts.increment(sign.name) }
-  counts
-}
+fn drawn(svg: Str, id: Str) -> List<Text> { chart_reader.signs(svg, id).map(sign => sign.name) }
 
 // The chart's key and the written one both explain just the stitches that she made.
 fn expect_keys(svg: Str, text: Str, used: Set<Text>) {
   entries = full_names.filter(entry => used.has(entry.0))
-  expect chart_reader.signs(svg, "key").map(sign => sign.name) == entries.map(entry => entry.0)
+  expect drawn(svg, "key") == entries.map(entry => entry.0)
   expect chart_reader.captions(svg) == entries.map(((short, long)) => "{long} ({short})")
 
   key = (text.cut_text("(US terms)\n").1 else panic("there's a key")).cut_text("\n\n").0
@@ -119,7 +115,7 @@ fn work_through(request: Request, unit: Unit = :cm) {
   svg = chart.svg(piece, "")
   text = instructions.write(piece, "", unit)
   expect text.contains("Ring: Ch {piece.ring_chains}, join")
-  expect drawn(svg, "ring") == Map<Text, Int>.of_pairs([("ch", piece.ring_chains), ("sl st", 1)])
+  expect drawn(svg, "ring") == List<Text>.filled(piece.ring_chains, "ch") + ["sl st"]
 
   lines = text.lines()
   var below = List<Text>(), done = 0, radius = F64(piece.ring_chains * request.gauge.width) / tau
@@ -127,9 +123,10 @@ fn work_through(request: Request, unit: Unit = :cm) {
   for at, line in lines {
     sentence = line.strip_prefix("Rnd {done + 1}: ") else continue
     worked = crocheter.follow(sentence, below)
-    expect drawn(svg, "round-{done + 1}") == worked.made
+    made = worked.steps.map(step => step.name)
+    expect drawn(svg, "round-{done + 1}") == made
     expect_count(lines[at + 1], worked)
-    used.extend(worked.made.keys())
+    used.extend(made)
 
     meant = piece.rounds[done]
     anchors = List
