@@ -3,7 +3,7 @@
 
 pub data Point { x: F64, y: F64 }
 
-const origin = Point { x: 0.0, y: 0.0 }
+pub const origin = Point { x: 0.0, y: 0.0 }
 
 pub fn Point.distance(self, other: Point) -> F64 { (@x - other.x).hypot(@y - other.y) }
 
@@ -13,8 +13,17 @@ fn Point.toward(self, other: Point, share: F64) -> Point {
   @plus((other.x - @x) * share, (other.y - @y) * share)
 }
 
-// A symbol on the chart, under the abbreviation that its shape stands for.
-pub data Sign { name: Text }
+pub fn Point.distance_to_line(self, from: Point, to: Point) -> F64 {
+  if from == to { return @distance(from) }
+  along = (@x - from.x) * (to.x - from.x) + (@y - from.y) * (to.y - from.y)
+  @distance(from.toward(to, (along / from.distance(to).powi(2)).clamp(0.0, 1.0)))
+}
+
+// A symbol on the chart, under the abbreviation that its shape stands for. A chain
+// runs from its foot to its top, and a slip stitch has both at its dot.
+pub data Sign { name: Text, foot: Point, top: Point }
+
+pub fn Sign.middle(self) -> Point { @foot.toward(@top, 0.5) }
 
 data Line { from: Point, to: Point }
 data Post { foot: Point, bend: Point, top: Point }
@@ -118,9 +127,27 @@ fn Strokes.name(self) -> Str? {
   if is_cross { "sc" } else { none }
 }
 
+// A symbol stands on the origin, and is centered between its foot and its top.
+fn Strokes.length(self) -> F64 {
+  if @posts.first() is some(post) { return -post.top.y }
+
+  levels = @lines.flat_map(line => [line.from.y, line.to.y])
+    + @arcs.flat_map(arc => [arc.center.y - arc.up, arc.center.y + arc.up])
+  (some(top), some(bottom)) = (levels.min(), levels.max()) else panic("something is drawn")
+  -(top + bottom)
+}
+
+fn translation(tag: Str) -> Point {
+  [x, y] = numbers(between(tag, `transform="translate(`, ")")) else panic("expected a point")
+  Point { x, y }
+}
+
 fn read_sign(tag: Str) -> Sign {
   strokes = trace_path(between(tag, ` d="`, `"`))
-  Sign { name: strokes.name() else panic("no stitch has this shape") }
+  name = strokes.name() else panic("no stitch has this shape")
+  angle = numbers(between(tag, ") rotate(", `)"`))[0].to_radians()
+  (foot, length) = (translation(tag), strokes.length())
+  Sign { name, foot, top: foot.plus(length * angle.sin(), -length * angle.cos()) }
 }
 
 fn group(svg: Str, id: Str) -> Text { between(svg, "<g id=\"{id}\"", "</g>") }

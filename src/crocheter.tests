@@ -7,9 +7,10 @@ pub data Step {
 }
 
 pub data Worked {
-  places: List<Text> = [],  // what the next round can count, such as "dc" or "ch-5 sp"
-  steps: List<Step> = [],   // all that the hook made, in order
-  anchors: List<Int> = [],  // the places of the round before that were worked into
+  places: List<Text> = [],   // what the next round can count, such as "dc" or "ch-5 sp"
+  steps: List<Step> = [],    // all that the hook made, in order
+  anchors: List<Int> = [],   // the places of the round before that were worked into
+  footings: List<Int> = [],  // for each place, where in the round before the hook was
 }
 
 type Hook {
@@ -77,7 +78,7 @@ fn Hook.obey(edit self, phrase: Str) {
     for _ in 0..count { @advance(name) }
   } else if phrase.cut_text(" (counts as ") is (chains, some(name)) {
     @make(chains)
-    @worked.places.push(name.trim_suffix(")"))
+    @leave(name.trim_suffix(")"))
     @worked.anchors.push(@at)
   } else if phrase.cut_text(" in ") is (figure, some(target)) {
     @work_into(figure, target)
@@ -113,15 +114,20 @@ fn Hook.make(edit self, words: Str) {
     @worked.steps.grow_by(number(chains), Step { name: "ch", place: @worked.places.size })
 
     // Chains before the first stitch only lift the hook.
-    if @worked.places.size > 0 { @worked.places.push("ch-{chains} sp") }
+    if @worked.places.size > 0 { @leave("ch-{chains} sp") }
     return
   }
 
   (count, name) = quantity(words)
   for _ in 0..count {
     @worked.steps.push(Step { name, place: @worked.places.size })
-    @worked.places.push(name.trim_prefix("beg-"))
+    @leave(name.trim_prefix("beg-"))
   }
+}
+
+fn Hook.leave(edit self, place: Str) {
+  @worked.places.push(place)
+  @worked.footings.push(@at)
 }
 
 // Moves to the next space of any size, or to the next stitch of this kind.

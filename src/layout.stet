@@ -10,6 +10,7 @@ pub data Placed {
   group: Group,
   under: Part,        // what the group is worked into
   foot: F64,          // the angle of the middle of that
+  breadth: F64,       // the angle that it spans
   middle: F64,        // the angle of the middle of the figure's top
   angles: List<F64>,  // the angle of the middle of each of the group's parts
 }
@@ -39,12 +40,13 @@ pub fn Layout.new(worked: Round) -> Layout {
   for group in worked.motif.groups {
     at = group.anchor % period
     foot = F64(group.anchor / period) * lower[period] + (lower[at] + lower[at + 1]) / 2.0
+    breadth = lower[at + 1] - lower[at]
     middle = (upper[first] + upper[first + group.figure.size]) / 2.0
     angles =
       List.filled_by(group.parts().size, i => (upper[first + i] + upper[first + i + 1]) / 2.0)
     first += angles.size
     lean += middle - foot
-    groups.push(Placed { group, under: worked.below.parts[at], foot, middle, angles })
+    groups.push(Placed { group, under: worked.below.parts[at], foot, breadth, middle, angles })
   }
 
   start = -lean / F64(groups.size)

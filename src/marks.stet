@@ -20,6 +20,8 @@ pub fn Spot.moved(self, along: F64, out: F64) -> Spot {
   Spot { angle: @angle + along / @radius, radius: @radius + out }
 }
 
+fn Spot.turned(self, angle: F64) -> Spot { Spot { ..self, angle: @angle + angle } }
+
 pub fn Spot.toward(self, other: Spot, share: F64) -> Spot {
   Spot {
     angle: @angle + (other.angle - @angle) * share,
@@ -32,18 +34,20 @@ pub data Mark { symbol: Symbol, from: Spot, to: Spot }
 
 spec fn count(marks: [Mark], symbol: Symbol) -> Int { marks.count(mark => mark.symbol == symbol) }
 
+// A symbol is drawn straight, so this isn't halfway around the arc between its ends.
+fn Mark.middle(self) -> Spot {
+  (x, y) = ((@from.x() + @to.x()) / 2.0, (@from.y() + @to.y()) / 2.0)
+  Spot { angle: (-x).atan2(-y), radius: x.hypot(y) }
+}
+
 fn Mark.turned(self, angle: F64) -> Mark {
-  Mark {
-    symbol: @symbol,
-    from: Spot { ..@from, angle: @from.angle + angle },
-    to: Spot { ..@to, angle: @to.angle + angle },
-  }
+  Mark { symbol: @symbol, from: @from.turned(angle), to: @to.turned(angle) }
 }
 
 // A round as it's drawn, apart from its beginning and its join. The next round stands on this.
 pub type Rim {
   start: F64,         // the angle at which the round begins
-  crests: List<F64>,  // the radius that each part of a repeat reaches
+  crests: List<F64>,  // the radius that each part reaches, until they repeat
   marks: List<Mark>,
 }
 
@@ -65,6 +69,9 @@ pub fn Rim.of_ring(chains: Chains) -> Rim {
 const chain_drop = 0.12
 const foot_gap = 0.2
 
+// However squat the stitches are, a post needs this much room for its slashes.
+const shortest_post = 0.5
+
 // How widely a figure's feet are spread, compared with its tops. A fan springs from one point, but
 // a block that only fills its chain stands along it.
 fn stance(placed: Placed, size: Gauge) -> F64 {
@@ -76,26 +83,39 @@ fn stance(placed: Placed, size: Gauge) -> F64 {
   }
 }
 
-// The foot and top of a group's part, if it's a stitch.
-fn stand(worked: Round, placed: Placed, at: Int, below: Rim) -> (Spot, Spot)? {
+// How far a foot may be from the middle of its anchor, as an angle. Any farther, and it would seem
+// to be worked into the stitch beside that.
+fn leeway(placed: Placed) -> F64 {
+  match placed.under {
+    :chain(chains) | :arch(chains) => placed.breadth * (0.5 - 0.3 / F64(chains))
+    :stitch(_) | :picot => 0.0
+  }
+}
+
+// The foot and top of a group's part, if it's a stitch. Its anchor reaches the radius `crest`.
+fn stand(worked: Round, placed: Placed, at: Int, crest: F64) -> (Spot, Spot)? {
   :stitch(stitch) = placed.group.parts()[at] else return none
   base = F64(worked.below.radius) / F64(worked.gauge.width)
   height = F64(worked.gauge.height_of(stitch)) / F64(worked.gauge.width)
   angle = placed.angles[at]
-  slide = if placed.under.is_space() { 0.5 * (placed.middle - placed.foot) } else { 0.0 }
+  slide = if stitch is :single {
+    angle - placed.foot
+  } else {
+    0.5 * (placed.middle - placed.foot) + (angle - placed.middle) * stance(placed, worked.gauge)
+  }
+
   foot = Spot {
-    angle: placed.foot + slide + (angle - placed.middle) * stance(placed, worked.gauge),
-    radius: below.crests[placed.group.anchor % below.crests.size] + foot_gap,
+    angle: placed.foot + slide.clamp(-leeway(placed), leeway(placed)),
+    radius: crest + foot_gap,
   }
 
   // A single crochet is drawn as a small upright cross, whatever its height.
-  if stitch is :single {
-    return (Spot { ..foot, angle }, Spot { angle, radius: foot.radius + 0.65 })
-  }
+  if stitch is :single { return (foot, foot.moved(0.0, 0.65)) }
 
   // A stitch that leans doesn't reach as high, which is what rounds a fan.
   lean = (angle - foot.angle) * base / height
-  (foot, Spot { angle, radius: base + height * max(1.0 - 0.24 * lean * lean, 0.5) })
+  top = Spot { angle, radius: base + height * max(1.0 - 0.24 * lean * lean, 0.5) }
+  (Spot { ..foot, radius: min(foot.radius, top.radius - shortest_post) }, top)
 }
 
 // Evenly spaced points along a curve between two spots, whose middle is raised by `bulge`.
@@ -116,13 +136,10 @@ fn curve(from: Spot, to: Spot, bulge: F64, pieces: Int) -> List<Spot> {
 }
 
 // The top of the nearest stitch from part `at` on, in the direction of `step`.
-fn nearest_top(ends: [(Spot, Spot)?], at: Int, step: Int, repeats: Int) -> Spot {
+fn nearest_top(ends: [(Spot, Spot)?], at: Int, step: Int) -> Spot {
   var index = at
   loop {
-    if ends[index % ends.size] is some((_, top)) {
-      return Spot { ..top, angle: top.angle + F64(index / ends.size) * tau / F64(repeats) }
-    }
-
+    if ends[index] is some((_, top)) { return top }
     index += step
   }
 }
@@ -131,8 +148,8 @@ fn nearest_top(ends: [(Spot, Spot)?], at: Int, step: Int, repeats: Int) -> Spot 
 fn outline(worked: Round, parts: [Part], ends: [(Spot, Spot)?], at: Int) -> (List<Spot>, F64) {
   if ends[at] is some((foot, top)) { return ([foot, top], top.radius) }
 
-  before = nearest_top(ends, at, -1, worked.repeats)
-  after = nearest_top(ends, at, 1, worked.repeats)
+  before = nearest_top(ends, at, -1)
+  after = nearest_top(ends, at, 1)
   :chain(chains) | :arch(chains) =
     parts[at] else return ([before, before.moved(0.0, 1.5)], before.radius)
 
@@ -149,7 +166,10 @@ fn outline(worked: Round, parts: [Part], ends: [(Spot, Spot)?], at: Int) -> (Lis
 
   bulge =
     (F64(peak) / F64(worked.gauge.width) - chain_drop - level).clamp(0.0, give * F64(chains - 1))
-  (curve(from, to, bulge, chains), level + bulge + chain_drop)
+
+  // Each chain is drawn straight, which cuts inside its circle.
+  cut = ((to.angle - from.angle) / F64(2 * chains)).cos()
+  (curve(from, to, bulge, chains), (level + bulge) * cut + chain_drop)
 }
 
 fn along(made: [Symbol], spots: [Spot]) -> List<Mark> {
@@ -159,20 +179,35 @@ fn along(made: [Symbol], spots: [Spot]) -> List<Mark> {
   List.filled_by(made.size, at => Mark { symbol: made[at], from: spots[at], to: spots[at + 1] })
 }
 
-pub fn Rim.new(worked: Round, below: Rim) -> Rim {
-  claim every symbol: Symbol {
-    count(result.marks, symbol)
-      == worked.repeats * symbols.count_in_parts(worked.motif.parts(), symbol)
-  }
+// One of a round's repeats, drawn at the first one's angle.
+data Repeat { marks: List<Mark>, crests: List<F64> }
 
-  claim result.marks.first() is some(mark)
-    and mark.symbol == symbols.symbol_for(symbols.first_stitch(worked))
+spec fn is_repeat_of(marks: [Mark], worked: Round) -> Bool {
+  marks.size > 0
+    and marks[0].symbol == symbols.symbol_for(symbols.first_stitch(worked))
+    and every symbol: Symbol {
+      count(marks, symbol) == symbols.count_in_parts(worked.motif.parts(), symbol)
+    }
+}
 
-  placement = Layout(worked)
+fn stitch_ends(worked: Round, placement: Layout, below: Rim, repeat: Int) -> List<(Spot, Spot)?> {
+  placement.groups.flat_map(placed => {
+    crest = below.crests[(repeat * worked.motif.span + placed.group.anchor) % below.crests.size]
+    List.filled_by(placed.angles.size, at => stand(worked, placed, at, crest))
+  })
+}
+
+fn Repeat.new(worked: Round, placement: Layout, below: Rim, number: Int) -> Repeat {
+  claim is_repeat_of(result.marks, worked)
+
   parts = worked.motif.parts()
-  ends = placement.groups.flat_map(
-    placed => List.filled_by(placed.angles.size, at => stand(worked, placed, at, below))
-  )
+  var ends = stitch_ends(worked, placement, below, number)
+
+  // Its last chains lead on to the next repeat's first stitch.
+  (foot, top) = stitch_ends(worked, placement, below, number + 1)[0] else panic("it's a stitch")
+  step = tau / F64(worked.repeats)
+  ends.push((foot.turned(step), top.turned(step)))
+
   var crests = List<F64>(), marks = List<Mark>()
   for at, part in parts {
     invariant every symbol: Symbol {
@@ -191,42 +226,47 @@ pub fn Rim.new(worked: Round, below: Rim) -> Rim {
     marks.append(along(symbols.of_part(part), spots))
   }
 
-  Rim {
-    start: below.start + placement.start,
-    crests,
-    marks: around(marks, worked.repeats, below.start),
-  }
+  Repeat { marks, crests }
 }
 
-fn around(repeat: [Mark], times: Size, start: F64) -> List<Mark> {
-  claim every symbol: Symbol { count(result, symbol) == times * count(repeat, symbol) }
-  claim if times > 0 and repeat.size > 0 {
-    result.size > 0 and result[0].symbol == repeat[0].symbol
+pub fn Rim.new(worked: Round, below: Rim) -> Rim {
+  claim every symbol: Symbol {
+    count(result.marks, symbol)
+      == worked.repeats * symbols.count_in_parts(worked.motif.parts(), symbol)
   }
+
+  claim result.marks.first() is some(mark)
+    and mark.symbol == symbols.symbol_for(symbols.first_stitch(worked))
+
+  // Equal arches reach unequal heights over an uneven round, so the repeats that stand on them
+  // differ too. Only this many have to be drawn before they come back into step.
+  distinct = below.crests.size / below.crests.size.gcd(worked.motif.span)
+  placement = Layout(worked)
+  drawn = List.filled_by(distinct, number => Repeat(worked, placement, below, number))
 
   var marks = List<Mark>()
-  for at in 0..times {
-    invariant every symbol: Symbol { count(marks, symbol) == at * count(repeat, symbol) }
-    invariant if at > 0 and repeat.size > 0 {
-      marks.size > 0 and marks[0].symbol == repeat[0].symbol
-    } else {
-      marks.size == 0
+  for at in 0..worked.repeats {
+    invariant every symbol: Symbol {
+      count(marks, symbol) == at * symbols.count_in_parts(worked.motif.parts(), symbol)
     }
 
-    marks.append(repeat.map(mark => mark.turned(start + tau * F64(at) / F64(times))))
+    invariant if at == 0 {
+      marks.size == 0
+    } else {
+      marks.size > 0 and marks[0].symbol == symbols.symbol_for(symbols.first_stitch(worked))
+    }
+
+    angle = below.start + tau * F64(at) / F64(worked.repeats)
+    marks.append(drawn[at % distinct].marks.map(mark => mark.turned(angle)))
   }
 
-  marks
+  Rim { start: below.start + placement.start, crests: drawn.flat_map(each => each.crests), marks }
 }
 
 fn slip_at(spot: Spot) -> Mark { Mark { symbol: :slip, from: spot, to: spot } }
 
 fn slip_over(crossed: Mark) -> Mark {
-  top = if crossed.symbol is :chain {
-    crossed.from.toward(crossed.to, 0.5).moved(0.0, 0.2)
-  } else {
-    crossed.to
-  }
+  top = if crossed.symbol is :chain { crossed.middle().moved(0.0, 0.2) } else { crossed.to }
 
   slip_at(top.moved(0.0, 0.25))
 }

@@ -6,6 +6,7 @@ import ./composer { Request }
 import ./crocheter { Worked }
 import ./gauge { Gauge, Unit }
 import ./instructions
+import ./placement
 
 const full_names: List<(Text, Text)> = [
   ("ch", "chain"),
@@ -119,12 +120,13 @@ fn work_through(request: Request, unit: Unit = :cm) {
 
   lines = text.lines()
   var below = List<Text>(), done = 0, radius = F64(piece.ring_chains * request.gauge.width) / tau
-  var used = Set<Text>()
+  var used = Set<Text>(), under = placement.expect_ring(chart_reader.signs(svg, "ring"))
   for at, line in lines {
     sentence = line.strip_prefix("Rnd {done + 1}: ") else continue
     worked = crocheter.follow(sentence, below)
     made = worked.steps.map(step => step.name)
-    expect drawn(svg, "round-{done + 1}") == made
+    signs = chart_reader.signs(svg, "round-{done + 1}")
+    expect signs.map(sign => sign.name) == made
     expect_count(lines[at + 1], worked)
     used.extend(made)
 
@@ -138,6 +140,9 @@ fn work_through(request: Request, unit: Unit = :cm) {
     radius += height
     expect (length / (tau * radius) - 1.0).abs() <= F64(request.tolerance) / 100.0 + rounding
     expect_sizes(lines[at + 2], "Length: #, on a circle of #.", [length, tau * radius], unit)
+
+    width = F64(request.gauge.width)
+    under = placement.expect_round(signs, worked, under, (radius - height) / width, radius / width)
     below = worked.places
     done += 1
   }
@@ -175,6 +180,17 @@ test "so can a large one, at a narrow or a wide tolerance" {
     tolerance: each(3, 5, 99),
     seed: each(5, 7),
   })
+}
+
+test "symbols stand on their anchors in charts that once had them astray" {
+  (diameter, height, tolerance, seed) = each(
+    (56_000, 5_600, 5, 146),     // Figures floated over the lower arches of an uneven net.
+    (205_200, 5_400, 5, 4),      // A block's outer feet stood on the stitches beside its space.
+    (114_080, 2_480, 5, 42),     // So did a single crochet.
+    (17_500, 700, 25, 261),      // A post was too short to hold its slash.
+    (275_940, 13_140, 99, 181),  // A slip stitch missed a long chain.
+  )
+  work_through(Request { diameter, gauge: Gauge { width: 2_000, height }, tolerance, seed })
 }
 
 test "measurements that no thread has give a sound pattern or none" {

@@ -1,0 +1,124 @@
+// Checks that a chart's symbols stand where the test crocheter put her stitches.
+import math { tau }
+import ./chart_reader { Point, Sign, origin }
+import ./crocheter { Worked }
+
+// A stitch's width on the chart, and how far rounding the chart's numbers can move a point.
+const width = 10.0
+const blur = 0.5
+
+// Something to work into: a stitch's top, or the middles of a space's chains.
+pub data Place { points: List<Point> }
+
+// A space takes in the gaps between its chains.
+fn Place.distance(self, point: Point) -> F64 {
+  var least = point.distance(@points[0])
+  for at in 1..@points.size {
+    least = min(least, point.distance_to_line(@points[at - 1], @points[at]))
+  }
+
+  least
+}
+
+// The angle from one point to another, counterclockwise on the page.
+fn turn(from: Point, to: Point) -> F64 {
+  (from.y * to.x - from.x * to.y).atan2(from.x * to.x + from.y * to.y)
+}
+
+fn expect_once_around(points: [Point]) {
+  turns = List.filled_by(points.size, at => turn(points[at], points[(at + 1) % points.size]))
+  expect turns.all(angle => angle > 0.0) and (turns.sum() - tau).abs() < 1e-6
+}
+
+fn expect_linked(chains: [Sign]) {
+  for at in 1..chains.size { expect chains[at].foot.distance(chains[at - 1].top) < blur }
+}
+
+// Returns the ring's one place.
+pub fn expect_ring(signs: [Sign]) -> List<Place> {
+  chains = signs.filter(sign => sign.name == "ch")
+  expect_linked(signs + [signs[0]])
+  expect_once_around(chains.map(chain => chain.foot))
+  expect chains.all(
+    chain => (chain.foot.distance(origin) - F64(chains.size) * width / tau).abs() < blur
+  )
+  [Place { points: signs.map(sign => sign.foot) }]
+}
+
+// The symbols of each of a round's places. Chains that only lead up to its first stitch are left
+// out.
+fn by_place(signs: [Sign], worked: Worked) -> List<List<Sign>> {
+  var found = List.filled(worked.places.size, List<Sign>())
+  for at, step in worked.steps {
+    if step.place is some(place) { found[place].push(signs[at]) }
+  }
+
+  for drawn in found { expect_linked(drawn.filter(sign => sign.name == "ch")) }
+  if found[0].last() is some(first) and first.name != "ch" {
+    expect found[0][0].foot.distance(first.foot) < 0.7 * width
+    found[0] = [first]
+  }
+
+  found
+}
+
+// A foot is nearer to its anchor than to anything else that it could be worked into, and is level
+// with it. It needn't touch, since a fan's feet stand in a level row even on a sloping chain.
+fn expect_on_anchor(foot: Point, below: [Place], anchor: Int) {
+  heights = below[anchor].points.map(point => foot.distance(origin) - point.distance(origin))
+  expect heights.any(above => above < width) and heights.any(above => above > -width)
+  expect below.find_min_by(place => place.distance(foot)) == anchor
+}
+
+// Spaces hang between the stitches beside them, and a picot sits on the stitch before it.
+fn expect_attached(names: [Text], drawn: [List<Sign>]) {
+  tops = drawn.map(signs => signs[signs.size - 1].top)
+  for at, name in names {
+    if name == "picot" {
+      expect drawn[at][0].foot.distance(tops[at - 1]) < blur
+      expect tops[at].distance(origin) > tops[at - 1].distance(origin)
+    } else if name.ends_with("sp") {
+      before = tops[if names[at - 1] == "picot" { at - 2 } else { at - 1 }]
+      expect drawn[at][0].foot.distance(before) < 0.6 * width
+      expect tops[at].distance(tops[(at + 1) % tops.size]) < 0.6 * width
+    }
+  }
+}
+
+// Slip stitches go on from the last join, one on each stitch or chain, and one more closes the
+// round.
+fn expect_slips(signs: [Sign], below: [Place], first: Place) {
+  dots = signs.filter(sign => sign.name == "sl st")
+  targets = below[1..].flat_map(place => place.points)[..dots.size - 1] + first.points
+  for at, dot in dots { expect dot.middle().distance(targets[at]) < 0.6 * width }
+}
+
+// The round lies between two circles, whose radii are in stitch widths. Returns its places.
+pub fn expect_round(
+  signs: [Sign],
+  worked: Worked,
+  below: [Place],
+  inner: F64,
+  outer: F64,
+) -> List<Place> {
+  drawn = by_place(signs, worked)
+  var places = List<Place>(), tall_tops = List<Point>()
+  for at, name in worked.places {
+    (foot, top) = (drawn[at][0].foot, drawn[at][drawn[at].size - 1].top)
+    points = if name.ends_with("sp") { drawn[at].map(chain => chain.middle()) } else { [top] }
+    places.push(Place { points })
+    if name.ends_with("sp") or name == "picot" { continue }
+
+    expect_on_anchor(foot, below, worked.footings[at])
+    expect top.distance(origin) > foot.distance(origin)
+    if name == "sc" { continue }
+
+    expect inner * width < top.distance(origin) < outer * width + blur
+    tall_tops.push(top)
+  }
+
+  if not tall_tops.is_empty() { expect_once_around(tall_tops) }
+  expect_attached(worked.places, drawn)
+  expect_slips(signs, below, places[0])
+  places
+}
