@@ -161,3 +161,30 @@ pub fn signs(svg: Str, id: Str) -> List<Sign> {
 pub fn captions(svg: Str) -> List<Text> {
   group(svg, "key").split_text("<text").list()[1..].map(tag => between(tag, ">", "<"))
 }
+
+// The color that the ring or a round is drawn in.
+pub fn ink(svg: Str, id: Str) -> Text { between(group(svg, id).cut('>').0, `stroke="`, `"`) }
+
+fn number_in(tag: Str, attribute: Str) -> F64 { numbers(between(tag, " {attribute}=\"", `"`))[0] }
+
+// Where a round's number is written, and its color.
+pub fn label(svg: Str, round: Int) -> (Point, Text) {
+  tags = svg.split_text("<text").filter(tag => tag.contains(">{round}</text>"))
+  [tag] = tags else panic("a round has one number")
+  (Point { x: number_in(tag, "x"), y: number_in(tag, "y") }, between(tag, `fill="`, `"`))
+}
+
+// The radius of the largest circle that's clear of the title, the key and the sides of the page.
+pub fn room(svg: Str) -> F64 {
+  [_, _, width, height] = numbers(between(svg, `viewBox="`, `"`)) else panic("expected a page")
+  frame = svg.cut_text(`<g id="ring"`).0
+  center = translation(frame)
+  key = translation(group(svg, "key"))
+  samples = signs(svg, "key").map(sign => sign.middle().plus(key.x, key.y))
+  expect samples.all(sample => 0.0 < sample.x < width and sample.y + 14.0 < height)
+
+  above = center.y - number_in(between(frame, "<text", ">"), "y")
+  below = key.y + signs(svg, "key")[0].top.y - center.y
+  min(min(center.x, width - center.x), min(above, below))
+    / numbers(between(frame, "scale(", ")"))[0]
+}

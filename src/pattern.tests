@@ -6,7 +6,7 @@ import ./composer { Request }
 import ./crocheter { Worked }
 import ./gauge { Gauge, Unit }
 import ./instructions
-import ./placement
+import ./placement { Place }
 
 const full_names: List<(Text, Text)> = [
   ("ch", "chain"),
@@ -120,7 +120,8 @@ fn work_through(request: Request, unit: Unit = :cm) {
 
   lines = text.lines()
   var below = List<Text>(), done = 0, radius = F64(piece.ring_chains * request.gauge.width) / tau
-  var used = Set<Text>(), under = placement.expect_ring(chart_reader.signs(svg, "ring"))
+  var used = Set<Text>()
+  var charted: List<List<Place>> = [placement.expect_ring(chart_reader.signs(svg, "ring"))]
   for at, line in lines {
     sentence = line.strip_prefix("Rnd {done + 1}: ") else continue
     worked = crocheter.follow(sentence, below)
@@ -142,7 +143,9 @@ fn work_through(request: Request, unit: Unit = :cm) {
     expect_sizes(lines[at + 2], "Length: #, on a circle of #.", [length, tau * radius], unit)
 
     width = F64(request.gauge.width)
-    under = placement.expect_round(signs, worked, under, (radius - height) / width, radius / width)
+    (inner, outer) = ((radius - height) / width, radius / width)
+    charted.push(placement.expect_round(signs, worked, charted[done], inner, outer))
+    placement.expect_legible(svg, done + 1, signs)
     below = worked.places
     done += 1
   }
@@ -150,6 +153,7 @@ fn work_through(request: Request, unit: Unit = :cm) {
   expect done == piece.rounds.size and done == svg.count("id=\"round-")
   expect_heading(lines, request, radius, done, unit)
   expect_keys(svg, text, used)
+  placement.expect_symmetrical(charted, piece.ring_chains)
   expect (2.0 * radius - F64(request.diameter)).abs()
     <= F64(request.gauge.height) + 2.0 * radius * rounding
 }

@@ -8,7 +8,7 @@ const width = 10.0
 const blur = 0.5
 
 // Something to work into: a stitch's top, or the middles of a space's chains.
-pub data Place { points: List<Point> }
+pub data Place { name: Text, points: List<Point> }
 
 // A space takes in the gaps between its chains.
 fn Place.distance(self, point: Point) -> F64 {
@@ -42,7 +42,7 @@ pub fn expect_ring(signs: [Sign]) -> List<Place> {
   expect chains.all(
     chain => (chain.foot.distance(origin) - F64(chains.size) * width / tau).abs() < blur
   )
-  [Place { points: signs.map(sign => sign.foot) }]
+  [Place { name: "ring", points: signs.map(sign => sign.foot) }]
 }
 
 // The symbols of each of a round's places. Chains that only lead up to its first stitch are left
@@ -106,7 +106,7 @@ pub fn expect_round(
   for at, name in worked.places {
     (foot, top) = (drawn[at][0].foot, drawn[at][drawn[at].size - 1].top)
     points = if name.ends_with("sp") { drawn[at].map(chain => chain.middle()) } else { [top] }
-    places.push(Place { points })
+    places.push(Place { name, points })
     if name.ends_with("sp") or name == "picot" { continue }
 
     expect_on_anchor(foot, below, worked.footings[at])
@@ -121,4 +121,41 @@ pub fn expect_round(
   expect_attached(worked.places, drawn)
   expect_slips(signs, below, places[0])
   places
+}
+
+// A round fits the page, differs in color from the one before, and is numbered where it begins.
+pub fn expect_legible(svg: Str, round: Int, signs: [Sign]) {
+  room = chart_reader.room(svg)
+  expect signs.all(sign => sign.top.distance(origin) < room)
+
+  (spot, ink) = chart_reader.label(svg, round)
+  expect ink == chart_reader.ink(svg, "round-{round}")
+  expect ink != chart_reader.ink(svg, if round == 1 { "ring" } else { "round-{round - 1}" })
+  expect signs.first_where(sign => sign.name == "ch") is some(lift)
+    and spot.distance(lift.top) < 1.5 * width
+}
+
+// Whether each stitch lands on one of its kind when `moved` changes its angle from the top.
+fn looks_the_same(rounds: [List<Place>], moved: fn(F64) -> F64) -> Bool {
+  rounds.all(places => {
+    stitches = places.filter(place => not place.name.ends_with("sp"))
+    stitches.all(stitch => {
+      radius = stitch.points[0].distance(origin)
+      angle = moved(turn(Point { x: 0.0, y: -1.0 }, stitch.points[0]))
+      image = Point { x: -radius * angle.sin(), y: -radius * angle.cos() }
+
+      // A symbol's angle is rounded to a tenth of a degree, which moves a long post's top.
+      slack = blur + radius * 0.1.to_radians()
+      stitches.any(twin => twin.distance(image) < slack and twin.name == stitch.name)
+    })
+  })
+}
+
+// One turn, of a fifth or less, and one mirror have to suit all of the rounds at once.
+pub fn expect_symmetrical(rounds: [List<Place>], ring_chains: Size) {
+  sectors = List.filled_by(8, extra => tau / F64(5 + extra))
+  expect sectors.any(sector => looks_the_same(rounds, angle => angle + sector))
+
+  mirrors = List.filled_by(ring_chains, at => tau * F64(at) / F64(2 * ring_chains))
+  expect mirrors.any(mirror => looks_the_same(rounds, angle => 2.0 * mirror - angle))
 }
