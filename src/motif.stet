@@ -1,4 +1,5 @@
 // What one repeat of a round is made of, and how much room it's estimated to take.
+import ./estimates
 import ./gauge { Gauge, Stitch }
 
 pub type Chains = Int where 1 <= it <= 12
@@ -59,9 +60,15 @@ pub fn Motif.parts(self) -> List<Part> {
   @groups.flat_map(group => group.parts())
 }
 
-pub fn Motif.length(self, gauge: Gauge) -> Int { @parts().sum(part => part.width(gauge)) }
+pub fn Motif.length(self, gauge: Gauge) -> Int {
+  claim result == estimates.length(parts_of(@groups), gauge)
+
+  @parts().sum(part => part.width(gauge))
+}
 
 pub fn Motif.height(self, gauge: Gauge) -> Int {
+  claim estimates.is_highest(result, parts_of(@groups), gauge)
+
   @parts().map(part => part.height(gauge)).max() else panic("a motif has a stitch")
 }
 
@@ -83,5 +90,8 @@ pub fn Edge.repeats_every(self, span: Int) -> Bool {
 
 // The foundation ring. Each of its chains is a place, which spreads the first round evenly.
 pub fn Edge.ring(chains: Chains, gauge: Gauge) -> Edge {
+  claim result.parts == [:chain(1)] and result.repeats == chains
+  claim estimates.is_radius_of_ring(result.radius, chains, gauge)
+
   Edge { parts: [:chain(1)], repeats: chains, radius: gauge.width * chains * 113 / 710 }
 }

@@ -1,6 +1,7 @@
 // The rules for a round. The composer only proposes motifs, and this module decides.
+import ./estimates
 import ./gauge { Gauge }
-import ./motif { Edge, Motif }
+import ./motif { Edge, Motif, parts_of }
 
 // How far a round's length may be from its circle's, in percent.
 pub type Tolerance = Int where 1 <= it <= 99
@@ -27,7 +28,7 @@ spec fn is_anchored(motif: Motif, below: Edge) -> Bool {
   })
     and every at, group in motif.groups {
       0 <= group.anchor < motif.span
-        and below.part_at(group.anchor) != :picot
+        and below.parts[group.anchor % size] != :picot
         and (at == 0 or motif.groups[at - 1].anchor < group.anchor)
     }
 }
@@ -44,6 +45,8 @@ pub type Round {
 }
   claim @repeats > 0 and @repeats * @motif.span == @below.parts.size * @below.repeats
   claim is_anchored(@motif, @below)
+  claim @length == @repeats * estimates.length(parts_of(@motif.groups), @gauge)
+  claim estimates.is_highest(@radius - @below.radius, parts_of(@motif.groups), @gauge)
   claim is_flat(@length, @radius, @tolerance)
 
 pub fn Round.new(below: Edge, motif: Motif, gauge: Gauge, tolerance: Tolerance) -> Round {
@@ -93,6 +96,9 @@ fn has_anchors(motif: Motif, below: Edge) -> Bool {
 
 // What this round leaves for the next one.
 pub fn Round.edge(self) -> Edge {
+  claim result.parts == parts_of(@motif.groups)
+  claim result.repeats == @repeats and result.radius == @radius
+
   Edge { parts: @motif.parts(), repeats: @repeats, radius: @radius }
 }
 
