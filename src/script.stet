@@ -62,10 +62,35 @@ spec fn Script.count(self, symbol: Symbol) -> Int {
     + (@repeats - 1) * symbols.count(@closing.figure, symbol)
 }
 
+// Whether a move's directions take the hook from the place `from` to the place `to`. On her way to
+// a space she counts every space, and on her way to a stitch only those of its kind.
+spec fn Move.leads(self, below: Edge, from: Int, to: Int) -> Bool {
+  @under == below.parts[to.floor_mod(below.parts.size)]
+    and @skipped == range_list(from + 1, to).count(at => {
+      passed = below.parts[at.floor_mod(below.parts.size)]
+      if @under is :chain(_) | :arch(_) { passed is :chain(_) | :arch(_) } else { passed == @under }
+    })
+}
+
+spec fn visits(moves: [Move], below: Edge, groups: [Group]) -> Bool {
+  moves.size == groups.size - 1
+    and every at, each in moves { each.leads(below, groups[at].anchor, groups[at + 1].anchor) }
+}
+
 pub fn Script.new(worked: Round) -> Script {
   claim every symbol: Symbol {
     result.count(symbol) == symbols.count_in_round(worked, symbol)
   }
+
+  // Its directions lead from each anchor to the next, and then on to the next repeat's first.
+  spec anchored = worked.motif.groups
+  claim visits(unfolded(result.moves), worked.below, anchored)
+  claim result.closing.leads(
+    worked.below,
+    anchored[anchored.size - 1].anchor,
+    anchored[0].anchor + worked.motif.span,
+  )
+  claim result.repeats == worked.repeats
 
   groups = worked.motif.groups
   lifted = symbols.first_stitch(worked)
@@ -106,11 +131,11 @@ spec fn covers(moves: [Move], groups: [Group]) -> Bool {
 
 fn moves_between(below: Edge, groups: [Group]) -> List<Move> {
   require groups.size > 0
-  claim covers(result, groups)
+  claim covers(result, groups) and visits(result, below, groups)
 
   var moves = List<Move>()
   for at in 1..groups.size {
-    invariant covers(moves, groups[..at])
+    invariant covers(moves, groups[..at]) and visits(moves, below, groups[..at])
 
     moves.push(move(below, groups[at - 1], groups[at], 0))
   }
@@ -125,7 +150,9 @@ fn move(below: Edge, from: Group, to: Group, shift: Int) -> Move {
       and symbols.count(result.figure, symbol) == symbols.count_in_parts(to.figure, symbol)
   }
 
-  under = below.part_at(to.anchor)
+  claim result.leads(below, from.anchor, to.anchor + shift)
+
+  under = below.part_at(to.anchor + shift)
   var skipped = 0
   for at in from.anchor + 1..to.anchor + shift {
     if could_be_mistaken(below.part_at(at), under) { skipped += 1 }

@@ -1,7 +1,7 @@
 // What the hook really makes, which is what a chart draws and what instructions name. It differs
 // from a motif's parts where a round begins and ends.
 import ./gauge { Stitch }
-import ./motif { Part }
+import ./motif { Edge, Part }
 import ./round { Round }
 
 pub table Symbol       | short: Str  | long: Str {
@@ -89,17 +89,46 @@ pub fn first_stitch(worked: Round) -> Stitch {
   stitch
 }
 
+// How many slip stitches it takes to cross a place.
+spec fn steps_across(edge: Edge, place: Int) -> Int {
+  match edge.parts[place.floor_mod(edge.parts.size)] {
+    :stitch(_) => 1
+    :chain(chains) | :arch(chains) => chains
+    :picot => 0
+  }
+}
+
 // The stitches and chains that get a slip stitch each, to bring the hook from the join of the round
 // before to this round's first anchor. It stops at the middle of a space.
 pub fn slipped_across(worked: Round) -> List<Symbol> {
+  spec goal = worked.motif.groups[0].anchor
+  claim result.size
+    == if goal == 0 {
+      0
+    } else {
+      range_list(1, goal).sum(at => steps_across(worked.below, at))
+        + (steps_across(worked.below, goal) + 1) / 2
+    }
+
   anchor = worked.motif.groups[0].anchor
+  if anchor == 0 { return [] }
+
   var crossed = List<Symbol>()
-  for at in 1..=anchor {
-    made = of_part(worked.below.part_at(at)).filter(symbol => symbol != :picot)
-    crossed.extend(if at == anchor { made.first_items(made.size.ceil_div(2)) } else { made[..] })
+  for at in 1..anchor {
+    invariant crossed.size == range_list(1, at).sum(place => steps_across(worked.below, place))
+
+    crossed.append(footholds(worked.below, at))
   }
 
-  crossed
+  last = footholds(worked.below, anchor)
+  crossed + last[..last.size.ceil_div(2)]
+}
+
+fn footholds(edge: Edge, place: Int) -> List<Symbol> {
+  claim result.size == steps_across(edge, place)
+
+  part = edge.part_at(place)
+  if part is :picot { [] } else { of_part(part) }
 }
 
 // The symbols that a key to these rounds has to explain.
