@@ -41,7 +41,10 @@ pub Length is FromText {
 
   fn read(text: Str) -> Length? {
     unit = try Unit.all.first_where(each => text.ends_with(each.suffix()))
-    amount = try Amount.read(text.trim_suffix(unit.suffix()).trim())
+    number = text.trim_suffix(unit.suffix()).trim()
+
+    // A calculator gives more places than an Amount will read.
+    amount = try (Amount.read(number) else Amount.from_float(try number.to_float(), :half_even))
     microns = try amount.units.mul_div(unit.microns, 1_000_000, :half_even)
     Length { microns: try Measured.of(microns), unit }
   }

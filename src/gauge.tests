@@ -4,6 +4,17 @@ test "a length is read in any unit" {
   expect Length.read("0.125in") == Length { microns: 3_175, unit: :inch }
 }
 
+test "a length is rounded to a micrometer, however many places it has" {
+  expect Length.read("2.0004mm")?.microns == 2_000 and Length.read("2.0006mm")?.microns == 2_001
+
+  // Twelve stitches to the inch, from a calculator
+  expect Length.read(each("0.0833333in", "0.08333333333333333in"))?.microns == 2_117
+}
+
+test "a length can be at either end of its range" {
+  expect Length.read("0.1mm")?.microns == 100 and Length.read("10000cm")?.microns == 100_000_000
+}
+
 test "a length needs a unit and a size in range" {
   text =
     each("", "30", "cm", "0mm", "-2mm", "0.09mm", "10000.1cm", "9000000000000in", "3m", "nanmm")
