@@ -1,3 +1,5 @@
+import ./layout
+
 const thread = Gauge { width: 2_000, height: 5_000 }
 
 fn request_for(diameter: Measured, seed: Int, stitch: Gauge = thread) -> Request {
@@ -32,4 +34,32 @@ test "every round goes around with the center, and reads the same backward" {
     parts = worked.motif.parts().filter(part => part != :picot)
     expect List.filled_by(parts.size, at => parts[at..] + parts[..at]).has(parts.reversed())
   }
+}
+
+test "a round of the right length is passed over if it's strained, uneven or crowded" {
+  piece = compose(Request { ..request_for(250_000, each(0..8)), tolerance: 99 })
+  for worked in piece.rounds {
+    expect layout.strain(worked) is some(lean) and lean <= 1.3
+    for part in worked.motif.parts().filter(each => each.is_tall()) {
+      expect F64(worked.radius - worked.below.radius) <= 1.25 * F64(part.height(thread))
+    }
+
+    for group in worked.motif.groups {
+      posts = group.figure.count(part => part is :stitch(_))
+        + 2 * group.figure.count(part => part is :stitch(:cluster | :treble_cluster))
+      under = worked.below.part_at(group.anchor)
+      expect posts <= if under is :chain(chains) | :arch(chains) { 3 * chains + 1 } else { 7 }
+    }
+  }
+}
+
+test "even the smallest doily has a center, and then an edging" {
+  request = Request { ..request_for(1_000 * each(12, 18, 24, 30), each(1, 2)), tolerance: 99 }
+  piece = compose(request) catch NothingFits {} {
+    expect request.diameter < 24_000
+    return
+  }
+
+  edging = piece.rounds.find_where(worked => worked.motif.parts().has(:picot))
+  expect piece.rounds.size >= 2 and edging == piece.rounds.size - 1
 }

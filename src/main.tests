@@ -53,6 +53,15 @@ test "the number in the title makes the same doily again" with scenarios {
   })
 }
 
+test "each run without a seed makes a new design" with scenarios {
+  with_tool(() => {
+    command = "--diameter 8cm {thread} --chart a.svg"
+    (first, second) = (run_command(command), run_command(command))
+    expect first.exit_code == 0 and second.exit_code == 0
+    expect first.stdout.cut_text("Ring:").1 != second.stdout.cut_text("Ring:").1
+  })
+}
+
 test "if nothing fits, nothing is written" with scenarios {
   with_tool(() => {
     run = run_command("--diameter 1cm {thread} --chart old.svg")

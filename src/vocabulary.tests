@@ -47,4 +47,9 @@ test "a figure isn't crowded into a small space" {
   expect anchors(:each(trefoil(:cluster, 3)), [dc, :chain(3)]) == ["2: [1]"]
 }
 
+test "or into a stitch" {
+  expect anchors(:each(fan(:double, 7)), [dc]) != []
+  expect anchors(:each(fan(:double, 8)), [dc]) == []
+}
+
 test "a picot follows the middle stitch" { expect tipped(fan(:double, 3)) == [dc, dc, :picot, dc] }
