@@ -165,6 +165,8 @@ pub fn captions(svg: Str) -> List<Text> {
 // The color that the ring or a round is drawn in.
 pub fn ink(svg: Str, id: Str) -> Text { between(group(svg, id).cut('>').0, `stroke="`, `"`) }
 
+pub fn paper(svg: Str) -> Text { between(between(svg, "<rect", ">"), `fill="`, `"`) }
+
 fn number_in(tag: Str, attribute: Str) -> F64 { numbers(between(tag, " {attribute}=\"", `"`))[0] }
 
 // Where a round's number is written, and its color.

@@ -29,7 +29,9 @@ pub fn follow(sentence: Str, below: [Text]) -> Worked {
   hook.worked
 }
 
-fn number(text: Str) -> Int { text.cut(' ').0.to_int() else panic("expected a number") }
+fn number(text: Str) -> Int {
+  text.cut(' ').0.replace(",", "").to_int() else panic("expected a number")
+}
 
 // Reads "3 dc" or "dc".
 fn quantity(text: Str) -> (Int, Str) {

@@ -1,4 +1,4 @@
-// Checks every rule from the outside, by working the printed instructions and counting the chart.
+// Checks every rule from the outside, by working the printed instructions and reading the chart.
 import math { tau }
 import ./chart
 import ./chart_reader
@@ -7,6 +7,7 @@ import ./crocheter { Worked }
 import ./gauge { Gauge, Unit }
 import ./instructions
 import ./placement { Place }
+import ./round { Tolerance }
 
 const full_names: List<(Text, Text)> = [
   ("ch", "chain"),
@@ -32,6 +33,9 @@ fn expect_keys(svg: Str, text: Str, used: Set<Text>) {
   key = (text.cut_text("(US terms)\n").1 else panic("there's a key")).cut_text("\n\n").0
   expect key.lines().map(line => line.cut(':').0.words().list().join(" "))
     == entries.map(((short, long)) => "{short} {long}") + ["sp the space under a chain"]
+  expect key.contains("ch-3 picot: ch 3, sl st in top of the stitch just made")
+  expect key.count("cluster")
+    == key.count("cluster: keep each stitch's last loop on the hook, then draw through all loops")
 }
 
 // A round's length and height, by the estimates that README.md gives.
@@ -153,6 +157,7 @@ fn work_through(request: Request, unit: Unit = :cm) {
   expect done == piece.rounds.size and done == svg.count("id=\"round-")
   expect_heading(lines, request, radius, done, unit)
   expect_keys(svg, text, used)
+  placement.expect_fills_page(svg, charted[done])
   placement.expect_symmetrical(charted, piece.ring_chains)
   expect (2.0 * radius - F64(request.diameter)).abs()
     <= F64(request.gauge.height) + 2.0 * radius * rounding
@@ -184,6 +189,27 @@ test "so can a large one, at a narrow or a wide tolerance" {
     tolerance: each(3, 5, 99),
     seed: each(5, 7),
   })
+}
+
+test "so can a round of more than a thousand repeats" {
+  set_time_limit(120s)
+  size = Gauge { width: 2_000, height: 15_640 }
+  work_through(Request { diameter: 750_720, gauge: size, tolerance: 99, seed: 561 })
+}
+
+type OddHeight = Int where 200 <= it <= 20_000
+type FewAcross = Int where 4 <= it <= 24
+
+test "any tolerance, in squat or lanky stitches, gives a sound pattern or none" (
+  height: OddHeight,
+  across: FewAcross,
+  tolerance: Tolerance,
+  seed: Int,
+) {
+  set_time_limit(120s)
+  size = Gauge { width: 2_000, height }
+  request = Request { diameter: height * across, gauge: size, tolerance, seed }
+  work_through(request) catch composer.NothingFits {} {}
 }
 
 test "symbols stand on their anchors in charts that once had them astray" {

@@ -131,8 +131,14 @@ pub fn expect_legible(svg: Str, round: Int, signs: [Sign]) {
   (spot, ink) = chart_reader.label(svg, round)
   expect ink == chart_reader.ink(svg, "round-{round}")
   expect ink != chart_reader.ink(svg, if round == 1 { "ring" } else { "round-{round - 1}" })
+  expect ink != chart_reader.paper(svg)
   expect signs.first_where(sign => sign.name == "ch") is some(lift)
     and spot.distance(lift.top) < 1.5 * width
+}
+
+pub fn expect_fills_page(svg: Str, edging: [Place]) {
+  room = chart_reader.room(svg)
+  expect edging.any(place => place.distance(origin) > 0.75 * room)
 }
 
 // Whether each stitch lands on one of its kind when `moved` changes its angle from the top.
