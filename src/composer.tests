@@ -37,11 +37,12 @@ test "every round goes around with the center, and reads the same backward" {
 }
 
 test "a round of the right length is passed over if it's strained, uneven or crowded" {
-  piece = compose(Request { ..request_for(250_000, each(0..8)), tolerance: 99 })
+  stitch = each(thread, Gauge { width: 5_000, height: 6_000 })  // Arches can tower over squat ones.
+  piece = compose(Request { ..request_for(250_000, each(0..8), stitch), tolerance: 99 })
   for worked in piece.rounds {
     expect layout.strain(worked) is some(lean) and lean <= 1.3
     for part in worked.motif.parts().filter(each => each.is_tall()) {
-      expect F64(worked.radius - worked.below.radius) <= 1.25 * F64(part.height(thread))
+      expect F64(worked.radius - worked.below.radius) <= 1.25 * F64(part.height(stitch))
     }
 
     for group in worked.motif.groups {
