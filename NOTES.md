@@ -4,6 +4,7 @@
 - **Which stitch is measured?** We take the width and height to be a US double crochet's. The other stitches are estimated from it, and a chain is taken to be as long as a stitch is wide. Someone whose chains are much tighter than that would need a third measurement.
 - **What is the flatness tolerance?** The spec gives no figure. We use 5% of the circumference, either way, and `--tolerance` changes it.
 - **How exact is the diameter?** Rounds come in whole stitches, so we allow one stitch height either way.
+- **Is one circle for each round enough?** We put a whole round on the circle of its highest part. A net between tall figures really lies lower, so the chains that lead down to it can be too short for the drop, and the chart draws them with gaps. Such a round isn't rejected, though it may pull in real thread.
 
 ## Rules that must always hold
 1. Every round comes out even: a whole number of repeats takes me exactly once around.
@@ -20,4 +21,5 @@
 - A round of the right length is still passed over if a fan is too wide for its stitches, a figure leans far from its anchor, or a space is overcrowded.
 - The work is never turned or cut. Each round is joined with a slip stitch, and the next slips along to its first anchor.
 - A round's printed count takes its beginning chain or cluster as the stitch that it stands for. The chart draws it as it's worked.
+- On the chart, a stitch's foot is nearer to what it's worked into than to any other place in the round before. Posts are lengthened or shortened to get there, so it's their slashes that tell a dc from a tr.
 - The chart replaces any file of its name. If no doily is found nothing is written, and if the chart can't be saved no instructions are printed.

@@ -27,23 +27,35 @@ It exits with 1 if it finds no doily, 2 for a wrong option, and 3 if it can't wr
 | an arch: chains next to an sc | 0.8 of a width each | an sc, plus 0.3 of a width for each chain |
 | picot | none | none |
 
-A round adds its highest part to the radius, and its length is compared with the circumference there. These are estimates. Nobody has yet checked them in thread.
+A round adds its highest part to the radius, and its length is compared with the circumference there. Each size is rounded down to a micrometer. These are estimates. Nobody has yet checked them in thread.
 
 ## What's proved, and what's tested
 
-Every round is checked as it's added. It's proved that no round gets into a doily unless:
+**The rounds.** Every round is checked as it's added. It's proved that no round gets into a doily unless:
 - its repeats go around the round before a whole number of times
 - in every repeat, it works only into stitches and spaces that the round before made, in order, and finds the same ones as in the first repeat
-- its estimated length is within the tolerance of its circle
+- its length, by the table above, is within the tolerance of its circle
 
-It's also proved that this check rejects no round that divides evenly, is anchored in a pattern that repeats with it, and is within the tolerance. The finished diameter is checked on every run to be within one stitch height of yours.
+It's also proved that this check rejects no round that divides evenly, is anchored in a pattern that repeats with it, and is within the tolerance. That the chains which are measured as arches are the ones next to an sc is only tested.
 
-For each round, the marks that are laid out for the chart and the steps that are laid out for the instructions are proved to have the same number of each stitch, counting beginning chains and slip stitches. Turning those into SVG and English is only tested, as are the foundation ring, how many slip stitches a round needs to reach its start, and that the estimates follow the table above. The tests have a crocheter who knows only the printed words. She works generated patterns stitch by stitch, and her counts, anchors and measurements are compared with the chart and the rules.
+**The command.** The finished diameter is checked on every run. It's proved that:
+- the chart and the instructions are made from one doily, which has your gauge and tolerance, and is within one stitch height of your diameter
+- instructions are only printed once the chart is saved where you asked, and exit code 0 means that both are complete
+- if no doily is found, nothing is saved, no instructions are printed and the exit code is 1
 
-That the search finds a doily, that it's symmetrical, and that stitches can reach their anchors are only tested. Where the symbols sit on the chart was checked by eye.
+These proofs begin once the options have been read. Reading them is only tested.
+
+**The stitches.** For each round, the marks that are laid out for the chart and the steps that are laid out for the instructions are proved to have the same number of each stitch, counting beginning chains and slip stitches. The steps are also proved to slip as far as the first anchor, and to skip just enough to get from each anchor to the next.
+
+**Only tested.** Turning those marks and steps into SVG and English isn't proved, and nor is the drawing or wording of the foundation ring. They're tested on generated patterns:
+- A test crocheter, who knows only the printed words, works each pattern stitch by stitch. Her anchors, beginnings, joins and measurements are compared with the rules, and with the printed counts, size, gauge and lengths.
+- A test reader tells the chart's symbols apart by their shapes. They have to be her stitches, in her order, each standing on the place that she worked it into. The chart has to be symmetrical, numbered, on its page and true to its key. Nothing checks that symbols don't overlap.
+
+Also only tested: that the search finds a doily, that it has a center and an edging, that stitches can reach their anchors without crowding them, and that a seed repeats its design. Nothing proves that the program can't panic.
 
 ## The code
 
 - `gauge` and `motif` describe stitches and their sizes. `round` and `doily` hold the rules.
 - `vocabulary` and `bands` propose rounds, `fitting` chooses their chains, `layout` and `symmetry` weed out the ugly ones, and `composer` searches.
 - `symbols` says what the hook makes. `script` and `instructions` write it, and `marks` and `chart` draw it.
+- `estimates` is the table above, for the proofs. `pattern.tests` checks whole patterns, with the help of `crocheter`, `chart_reader` and `placement`.
