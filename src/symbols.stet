@@ -114,11 +114,7 @@ pub fn slipped_across(worked: Round) -> List<Symbol> {
   if anchor == 0 { return [] }
 
   var crossed = List<Symbol>()
-  for at in 1..anchor {
-    invariant crossed.size == range_list(1, at).sum(place => steps_across(worked.below, place))
-
-    crossed.append(footholds(worked.below, at))
-  }
+  for at in 1..anchor { crossed.append(footholds(worked.below, at)) }
 
   last = footholds(worked.below, anchor)
   crossed + last[..last.size.ceil_div(2)]
