@@ -26,6 +26,8 @@ Options is cli.Cli {
   tolerance as "--tolerance PERCENT"
 }
 
+fn standard_output() -> Path { "/dev/stdout" }
+
 spec fn is_as_asked(piece: Doily, options: Options) -> Bool {
   piece.gauge.width == options.width.microns
     and piece.gauge.height == options.height.microns
@@ -50,7 +52,13 @@ claim before instructions.write(piece, title, unit) {
 }
 
 claim before io.write_stdout(_) { io.save returned _ }
-claim never uses files except [io.save]
+claim never uses files except [io.save, io.stat, io.is_same_file]
+
+// No save replaces the file that the instructions are going to.
+claim before io.save(path, _, _) {
+  io.is_same_file(path, standard_output()) returned false
+    or any io.stat(looked_at) returned found { looked_at == path and found?.kind != :file }
+}
 
 fn main() -> u8 {
   // Success means a whole pattern.
