@@ -41,6 +41,7 @@ It's also proved that this check rejects no round that divides evenly, is anchor
 **The command.** The finished diameter is checked on every run. It's proved that:
 - the chart and the instructions are made from one doily, which has your gauge and tolerance, and is within one stitch height of your diameter
 - instructions are only printed once the chart is saved where you asked, and exit code 0 means that both are complete
+- the chart isn't saved over the file that standard output was found to be going to
 - if no doily is found, nothing is saved, no instructions are printed and the exit code is 1
 
 These proofs begin once the options have been read. Reading them is only tested.

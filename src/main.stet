@@ -28,6 +28,11 @@ Options is cli.Cli {
 
 fn standard_output() -> Path { "/dev/stdout" }
 
+// A save replaces a file, so what's printed to the old one is lost. A pipe or a device is safe.
+fn is_being_printed_to(path: Path) -> Bool {
+  io.stat(path)?.kind == :file and io.is_same_file(path, standard_output())
+}
+
 spec fn is_as_asked(piece: Doily, options: Options) -> Bool {
   piece.gauge.width == options.width.microns
     and piece.gauge.height == options.height.microns
@@ -73,6 +78,14 @@ fn main() -> u8 {
   claim if result is 1 | 2 { io.save never called and io.write_stdout never called }
 
   options = cli.read<Options>("doily") catch e { return cli.report(e) }
+  is_shared = is_being_printed_to(options.chart.path()) catch e {
+    return io.report(3, "doily: couldn't save the chart: {e}")
+  }
+
+  if is_shared {
+    return io.report(2, "doily: --chart names the file that the instructions are going to")
+  }
+
   request = Request {
     diameter: options.diameter.microns,
     gauge: Gauge { width: options.width.microns, height: options.height.microns },
