@@ -57,6 +57,8 @@ claim before instructions.write(piece, title, unit) {
 }
 
 claim before io.write_stdout(_) { io.save returned _ }
+claim never uses Console except [io.write_stdout, cli.read, cli.report]
+claim never uses Stdout except [io.write_stdout, cli.read, cli.report]
 claim never uses files except [io.save, io.stat, io.is_same_file]
 
 // No save replaces the file that the instructions are going to.
