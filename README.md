@@ -36,7 +36,7 @@ A round adds its highest part to the radius, and its length is compared with the
 - in every repeat, it works only into stitches and spaces that the round before made, in order, and finds the same ones as in the first repeat
 - its length, by the table above, is within the tolerance of its circle
 
-It's also proved that this check rejects no round that divides evenly, is anchored in a pattern that repeats with it, and is within the tolerance. That the chains which are measured as arches are the ones next to an sc is only tested.
+It's also proved that this check rejects no round that divides evenly, is anchored in a pattern that repeats with it, and is within the tolerance. That the chains which are measured as arches are the ones next to an sc is checked for every round, and the program panics if they aren't.
 
 **The command.** The finished diameter is checked on every run. It's proved that:
 - the chart and the instructions are made from one doily, which has your gauge and tolerance, and is within one stitch height of your diameter

@@ -29,6 +29,20 @@ pub spec fn is_highest(height: Int, parts: [Part], gauge: Gauge) -> Bool {
     and any part in parts { height_of(part, gauge) == height }
 }
 
+// The chains that are measured as arches are just those next to a single crochet. A repeat's last
+// part is next to the following one's first.
+pub fn has_true_arches(parts: [Part]) -> Bool {
+  every at, part in parts {
+    is_beside_single = parts[(at - 1).floor_mod(parts.size)] == :stitch(:single)
+      or parts[(at + 1) % parts.size] == :stitch(:single)
+    match part {
+      :arch(_) => is_beside_single
+      :chain(_) => not is_beside_single
+      :stitch(_) | :picot => true
+    }
+  }
+}
+
 // The ring's chains make up its circumference.
 pub spec fn is_radius_of_ring(radius: Int, chains: Int, gauge: Gauge) -> Bool {
   628_318 * radius <= 100_000 * chains * gauge.width < 628_319 * (radius + 1)

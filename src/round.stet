@@ -45,11 +45,13 @@ pub type Round {
 }
   claim @repeats > 0 and @repeats * @motif.span == @below.parts.size * @below.repeats
   claim is_anchored(@motif, @below)
+  claim estimates.has_true_arches(parts_of(@motif.groups))
   claim @length == @repeats * estimates.length(parts_of(@motif.groups), @gauge)
   claim estimates.is_highest(@radius - @below.radius, parts_of(@motif.groups), @gauge)
   claim is_flat(@length, @radius, @tolerance)
 
 pub fn Round.new(below: Edge, motif: Motif, gauge: Gauge, tolerance: Tolerance) -> Round {
+  require estimates.has_true_arches(motif.parts())
   claim if succeeds {
     result.below == below
       and result.motif == motif
