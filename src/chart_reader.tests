@@ -176,6 +176,24 @@ pub fn label(svg: Str, round: Int) -> (Point, Text) {
   (Point { x: number_in(tag, "x"), y: number_in(tag, "y") }, between(tag, `fill="`, `"`))
 }
 
+// A round's number. Its spot is the middle of the line that it stands on.
+data Label { spot: Point, digits: Int }
+
+fn Label.covers(self, point: Point) -> Bool {
+  (point.x - @spot.x).abs() < 3.2 * F64(@digits) and @spot.y - 7.0 < point.y < @spot.y
+}
+
+// The symbols of the ring or a round that have a number painted over their middles.
+pub fn hidden(svg: Str, id: Str) -> List<Sign> {
+  painted_later = between(svg, "<g id=\"{id}\"", `<g id="key"`)
+  labels = painted_later.split_text("<text").list()[1..].map(tag => Label {
+    spot: Point { x: number_in(tag, "x"), y: number_in(tag, "y") },
+    digits: between(tag, ">", "<").size,
+  })
+
+  signs(svg, id).filter(sign => labels.any(number => number.covers(sign.middle())))
+}
+
 // The radius of the largest circle that's clear of the title, the key and the sides of the page.
 pub fn room(svg: Str) -> F64 {
   [_, _, width, height] = numbers(between(svg, `viewBox="`, `"`)) else panic("expected a page")

@@ -223,6 +223,15 @@ test "symbols stand on their anchors in charts that once had them astray" {
   work_through(Request { diameter, gauge: Gauge { width: 2_000, height }, tolerance, seed })
 }
 
+fn everyday_chart() -> Text {
+  size = Gauge { width: 2_000, height: 5_000 }
+  chart.svg(composer.compose(Request { diameter: 200_000, gauge: size, tolerance: 5, seed: 1 }), "")
+}
+
+test "a round's number doesn't hide a chain of its last arch" {
+  expect chart_reader.hidden(everyday_chart(), "round-9") == []
+}
+
 test "measurements that no thread has give a sound pattern or none" {
   set_time_limit(120s)
   (diameter, width, height) = each(
