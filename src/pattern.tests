@@ -121,6 +121,7 @@ fn work_through(request: Request, unit: Unit = :cm) {
   text = instructions.write(piece, "", unit)
   expect text.contains("Ring: Ch {piece.ring_chains}, join")
   expect drawn(svg, "ring") == List<Text>.filled(piece.ring_chains, "ch") + ["sl st"]
+  expect chart_reader.hidden(svg, "ring") == []
 
   lines = text.lines()
   var below = List<Text>(), done = 0, radius = F64(piece.ring_chains * request.gauge.width) / tau

@@ -123,10 +123,12 @@ pub fn expect_round(
   places
 }
 
-// A round fits the page, differs in color from the one before, and is numbered where it begins.
+// A round fits the page, has nothing painted over it, differs in color from the one before, and is
+// numbered where it begins.
 pub fn expect_legible(svg: Str, round: Int, signs: [Sign]) {
   room = chart_reader.room(svg)
   expect signs.all(sign => sign.top.distance(origin) < room)
+  expect chart_reader.hidden(svg, "round-{round}") == []
 
   (spot, ink) = chart_reader.label(svg, round)
   expect ink == chart_reader.ink(svg, "round-{round}")
