@@ -89,10 +89,12 @@ fn draw_rounds(piece: Doily) -> Html {
     below = rim
   }
 
+  // A solid round has no room for its number, so the numbers are pale and lie under the symbols.
   """
-    {groups}<g font-size="9" font-weight="bold" font-family="sans-serif" text-anchor="middle"
-      stroke="{paper}" stroke-width="2.5" paint-order="stroke">
+    <g id="numbers" font-size="9" font-weight="bold" font-family="sans-serif" text-anchor="middle"
+      fill-opacity="0.55">
     {labels}</g>
+    {groups}
     """
 }
 

@@ -176,6 +176,9 @@ pub fn label(svg: Str, round: Int) -> (Point, Text) {
   (Point { x: number_in(tag, "x"), y: number_in(tag, "y") }, between(tag, `fill="`, `"`))
 }
 
+// How dark the rounds' numbers are, as a share of their ink.
+pub fn label_shade(svg: Str) -> F64 { number_in(group(svg, "numbers"), "fill-opacity") }
+
 // A round's number. Its spot is the middle of the line that it stands on.
 data Label { spot: Point, digits: Int }
 

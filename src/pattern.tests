@@ -233,6 +233,10 @@ test "a round's number doesn't hide a chain of its last arch" {
   expect chart_reader.hidden(everyday_chart(), "round-9") == []
 }
 
+test "numbers are dark enough to read, and pale enough for a symbol to show on them" {
+  expect 0.4 <= chart_reader.label_shade(everyday_chart()) <= 0.6
+}
+
 test "measurements that no thread has give a sound pattern or none" {
   set_time_limit(120s)
   (diameter, width, height) = each(
