@@ -9,6 +9,11 @@ pub fn Point.distance(self, other: Point) -> F64 { (@x - other.x).hypot(@y - oth
 
 fn Point.plus(self, x: F64, y: F64) -> Point { Point { x: @x + x, y: @y + y } }
 
+// Turns clockwise about the origin, as SVG's rotate does.
+fn Point.turned(self, angle: F64) -> Point {
+  Point { x: @x * angle.cos() - @y * angle.sin(), y: @x * angle.sin() + @y * angle.cos() }
+}
+
 fn Point.toward(self, other: Point, share: F64) -> Point {
   @plus((other.x - @x) * share, (other.y - @y) * share)
 }
@@ -21,7 +26,12 @@ pub fn Point.distance_to_line(self, from: Point, to: Point) -> F64 {
 
 // A symbol on the chart, under the abbreviation that its shape stands for. A chain
 // runs from its foot to its top, and a slip stitch has both at its dot.
-pub data Sign { name: Text, foot: Point, top: Point }
+pub data Sign {
+  name: Text,
+  foot: Point,
+  top: Point,
+  posts: List<Point>,  // points all along its posts, if it has any
+}
 
 pub fn Sign.middle(self) -> Point { @foot.toward(@top, 0.5) }
 
@@ -36,8 +46,12 @@ fn Line.is_level(self) -> Bool { @from.y == @to.y and (@from.x - @to.x).abs() >=
 
 fn Line.is_upright(self) -> Bool { @from.x == @to.x and (@from.y - @to.y).abs() >= 4.0 }
 
+fn Post.at(self, share: F64) -> Point {
+  @foot.toward(@bend, share).toward(@bend.toward(@top, share), share)
+}
+
 fn Line.slashes(self, post: Post) -> Bool {
-  waist = post.foot.toward(post.top, 0.5).toward(post.bend, 0.5)
+  waist = post.at(0.5)
   @from.y != @to.y and @from.x < waist.x < @to.x and post.top.y < @middle().y < post.foot.y
 }
 
@@ -147,7 +161,11 @@ fn read_sign(tag: Str) -> Sign {
   name = strokes.name() else panic("no stitch has this shape")
   angle = numbers(between(tag, ") rotate(", `)"`))[0].to_radians()
   (foot, length) = (translation(tag), strokes.length())
-  Sign { name, foot, top: foot.plus(length * angle.sin(), -length * angle.cos()) }
+  posts = strokes.posts.flat_map(post => {
+    List.filled_by(21, step => post.at(F64(step) / 20.0).turned(angle).plus(foot.x, foot.y))
+  })
+
+  Sign { name, foot, top: foot.plus(length * angle.sin(), -length * angle.cos()), posts }
 }
 
 fn group(svg: Str, id: Str) -> Text { between(svg, "<g id=\"{id}\"", "</g>") }

@@ -237,6 +237,12 @@ test "numbers are dark enough to read, and pale enough for a symbol to show on t
   expect 0.4 <= chart_reader.label_shade(everyday_chart()) <= 0.6
 }
 
+test "a beginning cluster isn't drawn through the chains that lift the hook" {
+  signs = chart_reader.signs(everyday_chart(), "round-3").filter(sign => sign.name != "sl st")
+  expect signs[2].name == "beg-cl"
+  placement.expect_beside(signs[..2], signs[2])
+}
+
 test "measurements that no thread has give a sound pattern or none" {
   set_time_limit(120s)
   (diameter, width, height) = each(

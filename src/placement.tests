@@ -45,6 +45,13 @@ pub fn expect_ring(signs: [Sign]) -> List<Place> {
   [Place { name: "ring", points: signs.map(sign => sign.foot) }]
 }
 
+// No post of the stitch runs through one of these chains, whose ovals are 4 wide.
+pub fn expect_beside(chains: [Sign], stitch: Sign) {
+  for chain in chains {
+    expect stitch.posts.all(point => point.distance(chain.middle()) > 2.0)
+  }
+}
+
 // The symbols of each of a round's places. Chains that only lead up to its first stitch are left
 // out.
 fn by_place(signs: [Sign], worked: Worked) -> List<List<Sign>> {
