@@ -63,6 +63,7 @@ fn by_place(signs: [Sign], worked: Worked) -> List<List<Sign>> {
   for drawn in found { expect_linked(drawn.filter(sign => sign.name == "ch")) }
   if found[0].last() is some(first) and first.name != "ch" {
     expect found[0][0].foot.distance(first.foot) < 0.7 * width
+    expect_beside(found[0].filter(sign => sign.name == "ch"), first)
     found[0] = [first]
   }
 
