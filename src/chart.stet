@@ -25,8 +25,9 @@ fn shape(symbol: Symbol, length: F64) -> Text {
     :treble => bar + posts([0.0], length, [-1.6, 1.6])
     :cluster => bar + posts([-4.8, 0.0, 4.8], length, [0.0])
     :treble_cluster => bar + posts([-4.8, 0.0, 4.8], length, [-1.6, 1.6])
-    :first_cluster => bar + posts([0.0, 4.8], length, [0.0])
-    :first_treble_cluster => bar + posts([0.0, 4.8], length, [-1.6, 1.6])
+    // The chains that lift the hook stand where the third post would be.
+    :first_cluster => bar + posts([-4.8, 0.0], length, [0.0])
+    :first_treble_cluster => bar + posts([-4.8, 0.0], length, [-1.6, 1.6])
     :picot => oval(-3.4, -6.4, 1.6, 3.0)
       + oval(0.0, -11.2, 3.0, 1.6)
       + oval(3.4, -6.4, 1.6, 3.0)

@@ -34,9 +34,13 @@ pub data Mark { symbol: Symbol, from: Spot, to: Spot }
 
 spec fn count(marks: [Mark], symbol: Symbol) -> Int { marks.count(mark => mark.symbol == symbol) }
 
-// A symbol is drawn straight, so this isn't halfway around the arc between its ends.
-fn Mark.middle(self) -> Spot {
-  (x, y) = ((@from.x() + @to.x()) / 2.0, (@from.y() + @to.y()) / 2.0)
+// The spot that's this share of the way along a mark, and then `aside` to its right. A symbol is
+// drawn straight, so this doesn't follow the arc between its ends.
+fn Mark.at(self, share: F64, aside: F64 = 0.0) -> Spot {
+  (across, down) = (@to.x() - @from.x(), @to.y() - @from.y())
+  heading = down.atan2(across)
+  x = @from.x() + across * share - aside * heading.sin()
+  y = @from.y() + down * share + aside * heading.cos()
   Spot { angle: (-x).atan2(-y), radius: x.hypot(y) }
 }
 
@@ -266,7 +270,7 @@ pub fn Rim.new(worked: Round, below: Rim) -> Rim {
 fn slip_at(spot: Spot) -> Mark { Mark { symbol: :slip, from: spot, to: spot } }
 
 fn slip_over(crossed: Mark) -> Mark {
-  top = if crossed.symbol is :chain { crossed.middle().moved(0.0, 0.2) } else { crossed.to }
+  top = if crossed.symbol is :chain { crossed.at(0.5).moved(0.0, 0.2) } else { crossed.to }
 
   slip_at(top.moved(0.0, 0.25))
 }
@@ -285,8 +289,8 @@ fn Rim.slips(self, total: Size) -> List<Mark> {
 fn lifted(first: Mark, lift: symbols.Lift) -> List<Mark> {
   claim every symbol: Symbol { count(result, symbol) == symbols.count_in_lift(lift, symbol) }
 
-  aside = if lift.then.is_empty() { 0.0 } else { -0.55 }
-  spots = curve(first.from.moved(aside, 0.0), first.to.moved(aside, 0.0), 0.0, lift.chains)
+  aside = if lift.then.is_empty() { 0.0 } else { 0.55 }
+  spots = List.filled_by(lift.chains + 1, at => first.at(F64(at) / F64(lift.chains), aside))
   along(List.filled(lift.chains, Symbol.chain), spots)
     + lift.then.map(symbol => Mark { ..first, symbol })
 }

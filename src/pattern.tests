@@ -220,6 +220,8 @@ test "symbols stand on their anchors in charts that once had them astray" {
     (114_080, 2_480, 5, 42),     // So did a single crochet.
     (17_500, 700, 25, 261),      // A post was too short to hold its slash.
     (275_940, 13_140, 99, 181),  // A slip stitch missed a long chain.
+    (42_000, 3_000, 5, 28),      // A cluster leaned across its beginning chains.
+    (93_562, 13_366, 45, 8),     // Long beginning chains curved across their cluster.
   )
   work_through(Request { diameter, gauge: Gauge { width: 2_000, height }, tolerance, seed })
 }
