@@ -22,5 +22,5 @@
 - The work is never turned or cut. Each round is joined with a slip stitch, and the next slips along to its first anchor.
 - A round's printed count takes its beginning chain or cluster as the stitch that it stands for. The chart draws it as it's worked.
 - On the chart, a stitch's foot is nearer to what it's worked into than to any other place in the round before. Posts are lengthened or shortened to get there, so it's their slashes that tell a dc from a tr.
-- A round's number is pale and lies under the symbols, so that it never hides one.
+- A round's number goes where there's most room beside its beginning. It's pale and lies under the symbols, so that it never hides one.
 - The chart replaces any file of its name, unless the instructions are being printed to that file, which counts as a wrong option. If no doily is found nothing is written, and if the chart can't be saved no instructions are printed.

@@ -69,32 +69,43 @@ fn draw_mark(mark: Mark) -> Html {
   )
 }
 
-// A round's number goes just before the first chain that lifts the hook.
-fn label(round_number: Int, drawn: [Mark]) -> Html {
-  lift = drawn.first_where(mark => mark.symbol == :chain) else panic("a round begins with a chain")
-  spot = lift.to.moved(-0.9, 0.1)
-  (x, y) = (number(scale * spot.x()), number(scale * spot.y() + 3.0))
-  "<text x=\"{x}\" y=\"{y}\" fill=\"{ink(round_number)}\">{round_number}</text>\n"
+// A round's number goes beside the first chain that lifts the hook, wherever there's most room.
+fn draw_numbers(rounds: [List<Mark>]) -> List<Html> {
+  var labels = List<Html>(), taken = List<Spot>()
+  for at in 1..rounds.size {
+    lift = rounds[at].first_where(mark => mark.symbol == :chain) else panic("a round has a lift")
+    with_neighbors = rounds[at - 1..].first_items(3).join([])
+    spot = marks.spot_for_number("{at}".size, lift.to, with_neighbors, taken)
+    (x, y) = (number(scale * spot.x()), number(scale * spot.y() + 3.0))
+    labels.push("<text x=\"{x}\" y=\"{y}\" fill=\"{ink(at)}\">{at}</text>\n")
+    taken.push(spot)
+  }
+
+  labels
 }
 
 fn ink(round_number: Int) -> Str { inks[(round_number + 1) % inks.size] }
 
 fn draw_rounds(piece: Doily) -> Html {
-  ring = marks.ring(piece.ring_chains).map(draw_mark)
-  var groups: List<Html> = ["<g id=\"ring\" stroke=\"{ink(0)}\">\n{ring}</g>\n"]
-  var labels = List<Html>(), below = Rim.of_ring(piece.ring_chains)
-  for at, worked in piece.rounds {
+  var rounds: List<List<Mark>> = [marks.ring(piece.ring_chains)]  // The ring is round 0.
+  var below = Rim.of_ring(piece.ring_chains)
+  for worked in piece.rounds {
     (drawn, rim) = marks.of_round(worked, below)
-    groups.push("<g id=\"round-{at + 1}\" stroke=\"{ink(at + 1)}\">\n{drawn.map(draw_mark)}</g>\n")
-    labels.push(label(at + 1, drawn))
+    rounds.push(drawn)
     below = rim
+  }
+
+  var groups = List<Html>()
+  for at, drawn in rounds {
+    id = if at == 0 { "ring" } else { "round-{at}" }
+    groups.push("<g id=\"{id}\" stroke=\"{ink(at)}\">\n{drawn.map(draw_mark)}</g>\n")
   }
 
   // A solid round has no room for its number, so the numbers are pale and lie under the symbols.
   """
     <g id="numbers" font-size="9" font-weight="bold" font-family="sans-serif" text-anchor="middle"
       fill-opacity="0.55">
-    {labels}</g>
+    {draw_numbers(rounds)}</g>
     {groups}
     """
 }

@@ -204,15 +204,24 @@ fn Label.covers(self, point: Point) -> Bool {
   (point.x - @spot.x).abs() < 3.2 * F64(@digits) and @spot.y - 7.0 < point.y < @spot.y
 }
 
-// The symbols of the ring or a round that have a number painted over their middles.
-pub fn hidden(svg: Str, id: Str) -> List<Sign> {
-  painted_later = between(svg, "<g id=\"{id}\"", `<g id="key"`)
-  labels = painted_later.split_text("<text").list()[1..].map(tag => Label {
+// The symbols whose middles meet one of the numbers in this stretch of the chart.
+fn met_by_labels(drawn: [Sign], stretch: Str) -> List<Sign> {
+  labels = stretch.split_text("<text").list()[1..].map(tag => Label {
     spot: Point { x: number_in(tag, "x"), y: number_in(tag, "y") },
     digits: between(tag, ">", "<").size,
   })
 
-  signs(svg, id).filter(sign => labels.any(number => number.covers(sign.middle())))
+  drawn.filter(sign => labels.any(number => number.covers(sign.middle())))
+}
+
+// The symbols of the ring or a round that have a number painted over them.
+pub fn hidden(svg: Str, id: Str) -> List<Sign> {
+  met_by_labels(signs(svg, id), between(svg, "<g id=\"{id}\"", `<g id="key"`))
+}
+
+// Those that have a number behind them.
+pub fn on_numbers(svg: Str, id: Str) -> List<Sign> {
+  met_by_labels(signs(svg, id), group(svg, "numbers"))
 }
 
 // The radius of the largest circle that's clear of the title, the key and the sides of the page.

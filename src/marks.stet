@@ -9,6 +9,8 @@ import ./symbols { Symbol }
 
 pub data Spot { angle: F64, radius: F64 }
 
+fn Spot.on_page(x: F64, y: F64) -> Spot { Spot { angle: (-x).atan2(-y), radius: x.hypot(y) } }
+
 pub fn Spot.x(self) -> F64 { -@radius * @angle.sin() }
 
 pub fn Spot.y(self) -> F64 { -@radius * @angle.cos() }
@@ -39,9 +41,10 @@ spec fn count(marks: [Mark], symbol: Symbol) -> Int { marks.count(mark => mark.s
 fn Mark.at(self, share: F64, aside: F64 = 0.0) -> Spot {
   (across, down) = (@to.x() - @from.x(), @to.y() - @from.y())
   heading = down.atan2(across)
-  x = @from.x() + across * share - aside * heading.sin()
-  y = @from.y() + down * share + aside * heading.cos()
-  Spot { angle: (-x).atan2(-y), radius: x.hypot(y) }
+  Spot.on_page(
+    @from.x() + across * share - aside * heading.sin(),
+    @from.y() + down * share + aside * heading.cos(),
+  )
 }
 
 fn Mark.turned(self, angle: F64) -> Mark {
@@ -319,4 +322,37 @@ fn begun_and_joined(plain: [Mark], slips: [Mark], lift: symbols.Lift) -> List<Ma
 
   join = slip_at(plain[0].to.moved(-0.45, 0.3))
   slips + lifted(plain[0], lift) + plain[1..] + [join]
+}
+
+// Roughly how far a spot is from the ink of a mark.
+fn Mark.clearance(self, spot: Spot) -> F64 {
+  half_breadth = match @symbol {
+    :chain | :slip | :single | :double | :treble => 0.2
+    :cluster | :treble_cluster | :first_cluster | :first_treble_cluster | :picot => 0.5
+  }
+
+  distances = List.filled_by(9, step => spot.distance(@at(F64(step) / 8.0)))
+  (distances.min() else panic("there are samples")) - half_breadth
+}
+
+// Numbers that are any closer than this can be read as one.
+const number_spacing = 1.4
+const digit_width = 0.6
+
+// The clearest spot for a number, a stitch width from `center`. It keeps away from the numbers at
+// `taken` first, and then from the marks. It never goes straight out, where the next round is.
+pub fn spot_for_number(digits: Size, center: Spot, marks: [Mark], taken: [Spot]) -> Spot {
+  nearby = marks.filter(mark => mark.from.distance(center) < 3.0 + mark.from.distance(mark.to))
+  spots = List.filled_by(17, at => {
+    step = Spot { angle: center.angle + F64(60 + 15 * at).to_radians(), radius: 1.0 }
+    Spot.on_page(center.x() + step.x(), center.y() + step.y())
+  })
+
+  spots.max_by(spot => {
+    spacing = taken.map(other => spot.distance(other)).min() else number_spacing
+    reach = digit_width * F64(digits - 1) / 2.0
+    ends = [-reach, reach].map(offset => Spot.on_page(spot.x() + offset, spot.y()))
+    room = nearby.flat_map(mark => ends.map(end => mark.clearance(end))).min() else F64.infinity()
+    (min(spacing, number_spacing), room)
+  }) else panic("there are spots")
 }

@@ -235,6 +235,18 @@ test "a round's number doesn't hide a chain of its last arch" {
   expect chart_reader.hidden(everyday_chart(), "round-9") == []
 }
 
+test "numbers find the gaps in an open pattern, and don't share one" {
+  svg = everyday_chart()
+  for number in 1..=svg.count(`id="round-`) {
+    expect chart_reader.on_numbers(svg, "round-{number}") == []
+
+    spot = chart_reader.label(svg, number).0
+    for earlier in 1..number {
+      expect spot.distance(chart_reader.label(svg, earlier).0) > 13.0
+    }
+  }
+}
+
 test "numbers are dark enough to read, and pale enough for a symbol to show on them" {
   expect 0.4 <= chart_reader.label_shade(everyday_chart()) <= 0.6
 }
