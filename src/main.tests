@@ -70,6 +70,17 @@ test "if nothing fits, nothing is written" with scenarios {
   })
 }
 
+test "someone whose doily is too large is told to try a smaller one" with scenarios {
+  set_time_limit(120s)
+  with_tool(() => {
+    options = "{thread} --tolerance 2 --seed 1 --chart a.svg"
+    expect run_command("--diameter 10cm {options}").exit_code == 0
+
+    run = run_command("--diameter 100cm {options}")
+    expect run.exit_code == 1 and run.stderr.contains("smaller --diameter")
+  })
+}
+
 test "a wrong option is named" with scenarios {
   (arguments, option) = each(
     ("--diameter 30", "--diameter"),
