@@ -70,14 +70,16 @@ test "if nothing fits, nothing is written" with scenarios {
   })
 }
 
-test "someone whose doily is too large is told to try a smaller one" with scenarios {
+test "if nothing fits, the advice leads toward a size that does" with scenarios {
   set_time_limit(120s)
+  centimeters = each(1, 2, 100, 10_000)
   with_tool(() => {
     options = "{thread} --tolerance 2 --seed 1 --chart a.svg"
     expect run_command("--diameter 10cm {options}").exit_code == 0
 
-    run = run_command("--diameter 100cm {options}")
-    expect run.exit_code == 1 and run.stderr.contains("smaller --diameter")
+    run = run_command("--diameter {centimeters}cm {options}")
+    expect run.exit_code == 1
+      and run.stderr.contains(if centimeters < 10 { "larger" } else { "smaller" })
   })
 }
 
