@@ -98,7 +98,7 @@ fn main() -> u8 {
   piece = composer.compose(request) catch _ {
     return io.report(
       1,
-      "doily: found no flat doily of that size in those stitches; check the measurements, or try a larger --diameter, a wider --tolerance or another --seed",
+      "doily: found no flat doily of that size in those stitches; check the measurements, or try a larger or smaller --diameter, a wider --tolerance or another --seed",
     )
   }
 
