@@ -14,7 +14,7 @@ Lengths are in `mm`, `cm` or `in`. Each run makes a new design, and puts its num
 
 `--tolerance` is how far a round's length may be from its circle's, in percent, and is 5 by default. The chart is read counterclockwise, and its rounds alternate in color.
 
-It exits with 1 if it finds no doily, 2 for a wrong option, and 3 if it can't write. It may find none for a doily under about ten stitch heights across or over about 200 rounds, for a tolerance of 3% or less, or for stitches that are no taller than they're wide.
+It exits with 1 if it finds no doily, 2 for a wrong option, and 3 if it can't write. It may find none for a doily under about fifteen stitch heights across or over about 200 rounds, for a tolerance under 5%, or for stitches that are no taller than they're wide.
 
 ## How flatness is estimated
 
@@ -50,7 +50,7 @@ These proofs begin once the options have been read. Reading them is only tested.
 
 **Only tested.** Turning those marks and steps into SVG and English isn't proved, and nor is the drawing or wording of the foundation ring. They're tested on generated patterns:
 - A test crocheter, who knows only the printed words, works each pattern stitch by stitch. Her anchors, beginnings, joins and measurements are compared with the rules, and with the printed counts, size, gauge and lengths.
-- A test reader tells the chart's symbols apart by their shapes. They have to be her stitches, in her order, each standing on the place that she worked it into. The chart has to be symmetrical, numbered, on its page and true to its key. Nothing checks that symbols don't overlap.
+- A test reader tells the chart's symbols apart by their shapes. They have to be her stitches, in her order, each standing on the place that she worked it into. The chart has to be symmetrical, numbered, on its page and true to its key. No number may be painted over a symbol, and a round's beginning chains have to be clear of the posts of the cluster that they lead up to. Other symbols can overlap.
 
 Also only tested: that the search finds a doily, that it has a center and an edging, that stitches can reach their anchors without crowding them, and that a seed repeats its design. Nothing proves that the program can't panic.
 
