@@ -1,0 +1,75 @@
+// Follows README.md's levels through a printed pattern, one stitch at a time.
+import ./composer { Request }
+import ./crocheter { Worked }
+import ./gauge { Gauge }
+import ./instructions
+
+// A stitch's height, in tenths of a double crochet's.
+table tenths(place: Str) -> Int? {
+  "sc"            => 4
+  "dc" or "cl"    => 10
+  "tr" or "tr-cl" => 14
+  else            => none
+}
+
+fn chains_in(place: Str) -> Int {
+  if place == "picot" { return 0 }
+  place.trim_prefix("ch-").trim_suffix(" sp").to_int() else panic("it's a space")
+}
+
+// Returns the level of each of a round's places, and each drop that its thread can't reach across.
+fn survey(worked: Worked, below: [Int], size: Gauge) -> (List<Int>, List<Text>) {
+  var levels = worked.footings.map(footing => below[footing]), stitches = List<Int>()
+  for at, place in worked.places {
+    height = tenths(place) else continue
+    levels[at] += size.height * height / 10
+    stitches.push(at)
+  }
+
+  var drops = List<Text>()
+  for index, from in stitches {
+    end = stitches.get(index + 1) else worked.places.size
+    to = end % worked.places.size  // The last stitch leads across the join to the first.
+    chains = worked.places[from + 1..end].sum(place => chains_in(place))
+    drop = (levels[from] - levels[to]).abs()
+    if drop > size.height + chains * size.width {
+      drops.push_unique("{drop} microns on {chains} ch")
+    }
+
+    var level = (levels[from] + levels[to]) / 2
+    for side in [from, to].filter(at => worked.places[at] == "sc") {
+      level = max(level, levels[side] + 3 * chains * size.width / 10)
+    }
+
+    for at in from + 1..end { levels[at] = level }
+  }
+
+  (levels, drops)
+}
+
+// The drops in a pattern that are more than a dc's height and the chains that lead down them.
+pub fn steep_drops(text: Str, size: Gauge) -> List<Text> {
+  var places = List<Text>(), below: List<Int> = [0], found = List<Text>()
+  for line in text.lines().filter(each => each.starts_with("Rnd ")) {
+    (name, some(sentence)) = line.cut_text(": ") else panic("a round has a number")
+    worked = crocheter.follow(sentence, places)
+    (levels, drops) = survey(worked, below, size)
+    found.append(drops.map(drop => "{name}: {drop}"))
+    places = worked.places
+    below = levels
+  }
+
+  expect places.has("picot")  // She got as far as the edging.
+  found
+}
+
+fn expect_within_reach(request: Request) {
+  text = instructions.write(composer.compose(request), "", :cm)
+  expect steep_drops(text, request.gauge) == []
+}
+
+test "the thread reaches from a treble cluster down to a single crochet" {
+  (diameter, seed) = each((200_000, 1), (300_000, 26))
+  size = Gauge { width: 2_000, height: 5_000 }
+  expect_within_reach(Request { diameter, gauge: size, tolerance: 5, seed })
+}
