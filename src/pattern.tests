@@ -7,6 +7,7 @@ import ./crocheter { Worked }
 import ./gauge { Gauge, Unit }
 import ./instructions
 import ./placement { Place }
+import ./reach
 import ./round { Tolerance }
 
 const full_names: List<(Text, Text)> = [
@@ -122,6 +123,7 @@ fn work_through(request: Request, unit: Unit = :cm) {
   expect text.contains("Ring: Ch {piece.ring_chains}, join")
   expect drawn(svg, "ring") == List<Text>.filled(piece.ring_chains, "ch") + ["sl st"]
   expect chart_reader.hidden(svg, "ring") == []
+  expect reach.steep_drops(text, request.gauge) == []
 
   lines = text.lines()
   var below = List<Text>(), done = 0, radius = F64(piece.ring_chains * request.gauge.width) / tau

@@ -3,6 +3,7 @@ import ./composer { Request }
 import ./crocheter { Worked }
 import ./gauge { Gauge }
 import ./instructions
+import ./round { Tolerance }
 
 // A stitch's height, in tenths of a double crochet's.
 table tenths(place: Str) -> Int? {
@@ -72,4 +73,21 @@ test "the thread reaches from a treble cluster down to a single crochet" {
   (diameter, seed) = each((200_000, 1), (300_000, 26))
   size = Gauge { width: 2_000, height: 5_000 }
   expect_within_reach(Request { diameter, gauge: size, tolerance: 5, seed })
+}
+
+type Width = Int where 1_000 <= it <= 8_000
+type HeightPercent = Int where 150 <= it <= 400
+type StitchesAcross = Int where 40 <= it <= 80  // Levels take some rounds to drift apart.
+
+test "it reaches from every stitch to the next, in any stitches and at any tolerance" (
+  width: Width,
+  percent: HeightPercent,
+  across: StitchesAcross,
+  tolerance: Tolerance,
+  seed: Int,
+) {
+  set_time_limit(120s)
+  size = Gauge { width, height: width * percent / 100 }
+  request = Request { diameter: size.height * across, gauge: size, tolerance, seed }
+  expect_within_reach(request) catch composer.NothingFits {} { expect tolerance < 5 }
 }
