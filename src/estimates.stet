@@ -1,7 +1,7 @@
 // README.md's table of estimates, for the claims. It's written apart from the code that measures a
 // round, so that a slip in that code can't change what "flat" means. Sizes are rounded down.
 import ./gauge { Gauge }
-import ./motif { Part }
+import ./motif { Edge, Levels, Motif, Part, anchors_of, parts_of }
 
 spec fn length_of(part: Part, gauge: Gauge) -> Int {
   match part {
@@ -46,4 +46,92 @@ pub fn has_true_arches(parts: [Part]) -> Bool {
 // The ring's chains make up its circumference.
 pub spec fn is_radius_of_ring(radius: Int, chains: Int, gauge: Gauge) -> Bool {
   628_318 * radius <= 100_000 * chains * gauge.width < 628_319 * (radius + 1)
+}
+
+pub spec fn level(levels: Levels, place: Int) -> Int { levels[place.floor_mod(levels.size)] }
+
+spec fn chains_in(part: Part) -> Int {
+  match part {
+    :chain(chains) | :arch(chains) => chains
+    :stitch(_) | :picot => 0
+  }
+}
+
+// Whether these are a stitch and the next. `parts.size` stands for the following repeat's first.
+pub spec fn are_neighbors(parts: [Part], from: Int, to: Int) -> Bool {
+  0 <= from < to <= parts.size
+    and parts[from] is :stitch(_)
+    and parts[to % parts.size] is :stitch(_)
+    and every at in from + 1..to { parts[at] is not :stitch(_) }
+}
+
+// In every repeat, each stitch stands its own height above what it's worked into. The levels come
+// out even, so the place after the round's last has the level of its first.
+pub spec fn has_true_stitch_levels(
+  levels: Levels,
+  below: Edge,
+  worked: Motif,
+  repeats: Int,
+  gauge: Gauge,
+) -> Bool {
+  (parts, anchors) = (parts_of(worked.groups), anchors_of(worked.groups))
+  parts.size > 0
+    and levels.size % parts.size == 0
+    and (repeats * parts.size) % levels.size == 0
+    and every repeat in 0..repeats {
+      every at, part in parts {
+        if part is :stitch(_) {
+          level(levels, repeat * parts.size + at)
+            == level(below.levels, repeat * worked.span + anchors[at]) + height_of(part, gauge)
+        }
+      }
+    }
+}
+
+// Each space lies midway between its ends, or as high as it arches over a single crochet there.
+pub spec fn has_true_space_levels(
+  levels: Levels,
+  parts: [Part],
+  repeats: Int,
+  gauge: Gauge,
+) -> Bool {
+  every repeat in 0..repeats {
+    every at, part in parts {
+      if part.is_space() {
+        is_space_level(
+          level(levels, repeat * parts.size + at),
+          levels,
+          parts,
+          repeat * parts.size,
+          at,
+          gauge,
+        )
+      }
+    }
+  }
+}
+
+pub spec fn is_space_level(
+  found: Int,
+  levels: Levels,
+  parts: [Part],
+  start: Int,
+  at: Int,
+  gauge: Gauge,
+) -> Bool {
+  every from in 0..at {
+    every to in at + 1..=parts.size {
+      if are_neighbors(parts, from, to) {
+        (before, after) = (level(levels, start + from), level(levels, start + to))
+        (midway, rise) = ((before + after) / 2, 3 * chains_in(parts[at]) * gauge.width / 10)
+        found == max(
+          midway,
+          max(
+            if parts[from] == :stitch(:single) { before + rise } else { midway },
+            if parts[to % parts.size] == :stitch(:single) { after + rise } else { midway },
+          ),
+        )
+      }
+    }
+  }
 }

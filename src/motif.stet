@@ -12,6 +12,10 @@ pub fn Part.is_space(self) -> Bool { self is :chain(_) | :arch(_) }
 
 pub fn Part.is_tall(self) -> Bool { self is :stitch(stitch) and stitch != :single }
 
+pub fn Part.chains(self) -> Int {
+  if self is :chain(chains) | :arch(chains) { chains } else { 0 }
+}
+
 // An arch that's pulled up at its middle is taken to be two 3-4-5 triangles. So it spans 4/5 of its
 // chain's length, and rises by 3/10 of it above the single crochet that it springs from.
 pub fn Part.width(self, gauge: Gauge) -> Int {
@@ -60,6 +64,27 @@ pub fn Motif.parts(self) -> List<Part> {
   @groups.flat_map(group => group.parts())
 }
 
+// For each of the parts, the anchor of the group that it's in.
+pub spec fn anchors_of(groups: [Group]) -> [Int] {
+  claim result.size == parts_of(groups).size
+
+  last = groups.last() else return []
+  anchors_of(groups[..groups.size - 1]) + parts_of([last]).map(_ => last.anchor)
+}
+
+pub fn Motif.anchors(self) -> List<Int> {
+  claim result == anchors_of(@groups)
+
+  var anchors = List<Int>()
+  for at, group in @groups {
+    invariant anchors == anchors_of(@groups[..at])
+
+    anchors.grow_by(group.figure.size + Int(group.link is not none), group.anchor)
+  }
+
+  anchors
+}
+
 pub fn Motif.length(self, gauge: Gauge) -> Int {
   claim result == estimates.length(parts_of(@groups), gauge)
 
@@ -72,8 +97,14 @@ pub fn Motif.height(self, gauge: Gauge) -> Int {
   @parts().map(part => part.height(gauge)).max() else panic("a motif has a stitch")
 }
 
+// How high each place of a round stands above the ring, until they repeat.
+pub type Levels = List<Int> where it.size > 0
+
+pub fn level_at(levels: Levels, place: Int) -> Int { levels[place.floor_mod(levels.size)] }
+
 // The outside of the work so far: `parts`, `repeats` times over, on a circle of this radius.
-pub data Edge { parts: List<Part>, repeats: Int, radius: Int } where parts.size > 0 and repeats > 0
+pub data Edge { parts: List<Part>, repeats: Int, radius: Int, levels: Levels = [0] }
+  where parts.size > 0 and repeats > 0 and (parts.size * repeats) % levels.size == 0
 
 pub fn Edge.size(self) -> Int { @parts.size * @repeats }
 
@@ -90,7 +121,7 @@ pub fn Edge.repeats_every(self, span: Int) -> Bool {
 
 // The foundation ring. Each of its chains is a place, which spreads the first round evenly.
 pub fn Edge.ring(chains: Chains, gauge: Gauge) -> Edge {
-  claim result.parts == [:chain(1)] and result.repeats == chains
+  claim result.parts == [:chain(1)] and result.repeats == chains and result.levels == [0]
   claim estimates.is_radius_of_ring(result.radius, chains, gauge)
 
   Edge { parts: [:chain(1)], repeats: chains, radius: gauge.width * chains * 113 / 710 }

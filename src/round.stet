@@ -1,7 +1,8 @@
 // The rules for a round. The composer only proposes motifs, and this module decides.
 import ./estimates
 import ./gauge { Gauge }
-import ./motif { Edge, Motif, parts_of }
+import ./levels
+import ./motif { Edge, Levels, Motif, parts_of }
 
 // How far a round's length may be from its circle's, in percent.
 pub type Tolerance = Int where 1 <= it <= 99
@@ -42,6 +43,7 @@ pub type Round {
   pub readonly repeats: Int,
   pub readonly radius: Int,
   pub readonly length: Int,
+  pub readonly levels: Levels,
 }
   claim @repeats > 0 and @repeats * @motif.span == @below.parts.size * @below.repeats
   claim is_anchored(@motif, @below)
@@ -49,6 +51,8 @@ pub type Round {
   claim @length == @repeats * estimates.length(parts_of(@motif.groups), @gauge)
   claim estimates.is_highest(@radius - @below.radius, parts_of(@motif.groups), @gauge)
   claim is_flat(@length, @radius, @tolerance)
+  claim estimates.has_true_stitch_levels(@levels, @below, @motif, @repeats, @gauge)
+  claim estimates.has_true_space_levels(@levels, parts_of(@motif.groups), @repeats, @gauge)
 
 pub fn Round.new(below: Edge, motif: Motif, gauge: Gauge, tolerance: Tolerance) -> Round {
   require estimates.has_true_arches(motif.parts())
@@ -81,7 +85,8 @@ pub fn Round.new(below: Edge, motif: Motif, gauge: Gauge, tolerance: Tolerance) 
   if excess > allowance { fail Rejection.ruffles }
   if excess < -allowance { fail Rejection.cups }
 
-  Round { below, motif, gauge, tolerance, repeats, radius, length }
+  reached = levels.of_round(below, motif, repeats, gauge)
+  Round { below, motif, gauge, tolerance, repeats, radius, length, levels: reached }
 }
 
 fn has_anchors(motif: Motif, below: Edge) -> Bool {
@@ -99,9 +104,9 @@ fn has_anchors(motif: Motif, below: Edge) -> Bool {
 // What this round leaves for the next one.
 pub fn Round.edge(self) -> Edge {
   claim result.parts == parts_of(@motif.groups)
-  claim result.repeats == @repeats and result.radius == @radius
+  claim result.repeats == @repeats and result.radius == @radius and result.levels == @levels
 
-  Edge { parts: @motif.parts(), repeats: @repeats, radius: @radius }
+  Edge { parts: @motif.parts(), repeats: @repeats, radius: @radius, levels: @levels }
 }
 
 pub fn Round.circumference(self) -> Int {
