@@ -1,5 +1,5 @@
-// README.md's table of estimates, for the claims. It's written apart from the code that measures a
-// round, so that a slip in that code can't change what "flat" means. Sizes are rounded down.
+// README.md's estimates, for the claims. They're written apart from the code that measures a round,
+// so that a slip there can't change what "flat" or "within reach" means. Sizes are rounded down.
 import ./gauge { Gauge }
 import ./motif { Edge, Levels, Motif, Part, anchors_of, parts_of }
 
@@ -131,6 +131,21 @@ pub spec fn is_space_level(
             if parts[to % parts.size] == :stitch(:single) { after + rise } else { midway },
           ),
         )
+      }
+    }
+  }
+}
+
+// No stitch is farther above or below the next than one dc height, plus the chains between them.
+pub spec fn is_within_reach(levels: Levels, parts: [Part], repeats: Int, gauge: Gauge) -> Bool {
+  every repeat in 0..repeats {
+    every from in 0..parts.size {
+      every to in 0..=parts.size {
+        if are_neighbors(parts, from, to) {
+          (
+            level(levels, repeat * parts.size + from) - level(levels, repeat * parts.size + to)
+          ).abs() <= gauge.height + gauge.width * parts[from..to].sum(part => chains_in(part))
+        }
       }
     }
   }

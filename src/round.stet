@@ -53,6 +53,7 @@ pub type Round {
   claim is_flat(@length, @radius, @tolerance)
   claim estimates.has_true_stitch_levels(@levels, @below, @motif, @repeats, @gauge)
   claim estimates.has_true_space_levels(@levels, parts_of(@motif.groups), @repeats, @gauge)
+  claim estimates.is_within_reach(@levels, parts_of(@motif.groups), @repeats, @gauge)
 
 pub fn Round.new(below: Edge, motif: Motif, gauge: Gauge, tolerance: Tolerance) -> Round {
   require estimates.has_true_arches(motif.parts())
