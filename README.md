@@ -29,14 +29,25 @@ It exits with 1 if it finds no doily, 2 for a wrong option, and 3 if it can't wr
 
 A round adds its highest part to the radius, and its length is compared with the circumference there. Each size is rounded down to a micrometer. These are estimates. Nobody has yet checked them in thread.
 
+## How reach is estimated
+
+A round of the right length may still pucker if it drops farther than its thread reaches. So each place has a level:
+- The ring is level all around.
+- A stitch's level is that of the place it's worked into, plus its height in the table. A beginning chain or cluster counts as the stitch that it stands for.
+- A space's level is midway between those of the stitches at its ends. If either end is an sc, it's at least that sc's level plus 0.3 of a stitch width for each chain.
+- Picots are ignored, and sizes are rounded down to a micrometer.
+
+The levels of a stitch and the next may differ by at most one dc height, since a stitch can lean, plus one stitch width for each chain between them. A round that needs more is rejected, at any tolerance. This limit is an estimate too, which only thread could settle. Levels play no part in lengths, circles or the diameter.
+
 ## What's proved, and what's tested
 
 **The rounds.** Every round is checked as it's added. It's proved that no round gets into a doily unless:
 - its repeats go around the round before a whole number of times
 - in every repeat, it works only into stitches and spaces that the round before made, in order, and finds the same ones as in the first repeat
 - its length, by the table above, is within the tolerance of its circle
+- by the levels above, each stitch is within reach of the next, in every repeat and across the join
 
-It's also proved that this check rejects no round that divides evenly, is anchored in a pattern that repeats with it, and is within the tolerance. That the chains which are measured as arches are the ones next to an sc is checked for every round, and the program panics if they aren't.
+It's also proved that this check rejects no round that divides evenly, is anchored in a pattern that repeats with it, and is within the tolerance and within reach. That the chains which are measured as arches are the ones next to an sc is checked for every round, and the program panics if they aren't.
 
 **The command.** The finished diameter is checked on every run. It's proved that:
 - the chart and the instructions are made from one doily, which has your gauge and tolerance, and is within one stitch height of your diameter
@@ -49,14 +60,14 @@ These proofs begin once the options have been read. Reading them is only tested.
 **The stitches.** For each round, the marks that are laid out for the chart and the steps that are laid out for the instructions are proved to have the same number of each stitch, counting beginning chains and slip stitches. The steps are also proved to slip as far as the first anchor, and to skip just enough to get from each anchor to the next.
 
 **Only tested.** Turning those marks and steps into SVG and English isn't proved, and nor is the drawing or wording of the foundation ring. They're tested on generated patterns:
-- A test crocheter, who knows only the printed words, works each pattern stitch by stitch. Her anchors, beginnings, joins and measurements are compared with the rules, and with the printed counts, size, gauge and lengths.
+- A test crocheter, who knows only the printed words, works each pattern stitch by stitch. Her anchors, beginnings, joins, levels and measurements are compared with the rules, and with the printed counts, size, gauge and lengths.
 - A test reader tells the chart's symbols apart by their shapes. They have to be her stitches, in her order, each standing on the place that she worked it into. The chart has to be symmetrical, numbered, on its page and true to its key. No number may be painted over a symbol, and a round's beginning chains have to be clear of the posts of the cluster that they lead up to. Other symbols can overlap.
 
 Also only tested: that the search finds a doily, that it has a center and an edging, that stitches can reach their anchors without crowding them, and that a seed repeats its design. Nothing proves that the program can't panic.
 
 ## The code
 
-- `gauge` and `motif` describe stitches and their sizes. `round` and `doily` hold the rules.
+- `gauge` and `motif` describe stitches and their sizes. `levels` finds how high each place stands. `round` and `doily` hold the rules.
 - `vocabulary` and `bands` propose rounds, `fitting` chooses their chains, `layout` and `symmetry` weed out the ugly ones, and `composer` searches.
 - `symbols` says what the hook makes. `script` and `instructions` write it, and `marks` and `chart` draw it.
-- `estimates` is the table above, for the proofs. `pattern.tests` checks whole patterns, with the help of `crocheter`, `chart_reader` and `placement`.
+- `estimates` restates the estimates above for the proofs, and `periods` has lemmas for them. `pattern.tests` checks whole patterns, with the help of `crocheter`, `reach`, `chart_reader` and `placement`.

@@ -139,13 +139,21 @@ pub spec fn is_space_level(
 // No stitch is farther above or below the next than one dc height, plus the chains between them.
 pub spec fn is_within_reach(levels: Levels, parts: [Part], repeats: Int, gauge: Gauge) -> Bool {
   every repeat in 0..repeats {
-    every from in 0..parts.size {
-      every to in 0..=parts.size {
-        if are_neighbors(parts, from, to) {
-          (
-            level(levels, repeat * parts.size + from) - level(levels, repeat * parts.size + to)
-          ).abs() <= gauge.height + gauge.width * parts[from..to].sum(part => chains_in(part))
-        }
+    is_repeat_within_reach(levels, parts, repeat * parts.size, gauge)
+  }
+}
+
+pub spec fn is_repeat_within_reach(
+  levels: Levels,
+  parts: [Part],
+  start: Int,
+  gauge: Gauge,
+) -> Bool {
+  every from in 0..parts.size {
+    every to in 0..=parts.size {
+      if are_neighbors(parts, from, to) {
+        (level(levels, start + from) - level(levels, start + to)).abs()
+          <= gauge.height + gauge.width * parts[from..to].sum(part => chains_in(part))
       }
     }
   }

@@ -101,6 +101,36 @@ fn next_stitch(parts: [Part], at: Int) -> Int {
   parts.size
 }
 
+// Whether the thread reaches from each stitch to the next, all the way around.
+pub fn can_reach(edge: Edge, size: Gauge) -> Bool {
+  require edge.parts[0] is :stitch(_) and edge.levels.size % edge.parts.size == 0
+  claim result == estimates.is_within_reach(edge.levels, edge.parts, edge.repeats, size)
+
+  proof reaches_all_around(edge, size)
+  for repeat in 0..edge.levels.size / edge.parts.size {
+    if not can_reach_in(edge, repeat * edge.parts.size, size) { return false }
+  }
+
+  true
+}
+
+// The same, for the stitches of the repeat that begins at the place `start`.
+fn can_reach_in(edge: Edge, start: Int, size: Gauge) -> Bool {
+  require edge.parts[0] is :stitch(_)
+  claim result == estimates.is_repeat_within_reach(edge.levels, edge.parts, start, size)
+
+  for from, part in edge.parts {
+    if part is not :stitch(_) { continue }
+    to = next_stitch(edge.parts, from)
+    drop = level_at(edge.levels, start + from) - level_at(edge.levels, start + to)
+    chains = edge.parts[from..to].sum(each => each.chains())
+    prove estimates.are_neighbors(edge.parts, from, to)
+    if drop.abs() > size.height + size.width * chains { return false }
+  }
+
+  true
+}
+
 // The rest is for the proof that what's right of the stored levels is right all the way around.
 
 spec fn follows_from(found: [Int], tops: Levels, parts: [Part], size: Gauge) -> Bool {
@@ -153,5 +183,27 @@ proof fn fills_every_repeat(
   } by {
     periods.comes_back(repeat, distinct, parts.size, end, tops.size)
     periods.keeps_its_part(repeat, end, parts.size, tops.size)
+  }
+}
+
+proof fn reaches_all_around(edge: Edge, size: Gauge) {
+  require edge.levels.size % edge.parts.size == 0
+
+  spec count = edge.parts.size
+  spec distinct = edge.levels.size / count
+  claim estimates.is_within_reach(edge.levels, edge.parts, distinct, size)
+    == estimates.is_within_reach(edge.levels, edge.parts, edge.repeats, size)
+
+  prove 0 < distinct <= edge.repeats
+  prove every repeat in 0..edge.repeats {
+    estimates.is_repeat_within_reach(edge.levels, edge.parts, repeat * count, size)
+      == estimates.is_repeat_within_reach(edge.levels, edge.parts, repeat % distinct * count, size)
+  } by {
+    prove every at in 0..=count {
+      estimates.level(edge.levels, repeat * count + at)
+        == estimates.level(edge.levels, repeat % distinct * count + at)
+    } by {
+      periods.comes_back(repeat, distinct, count, at, edge.levels.size)
+    }
   }
 }

@@ -12,6 +12,7 @@ pub type Rejection =
   | missing_anchor  // it works into something that isn't there, or goes backward
   | ruffles         // it's too long for its circle
   | cups            // it's too short
+  | too_steep       // its thread doesn't reach from some stitch to the next
 
 // 710/113 is within one part in ten million of 2π.
 spec fn is_flat(length: Int, radius: Int, tolerance: Int) -> Bool {
@@ -68,11 +69,11 @@ pub fn Round.new(below: Edge, motif: Motif, gauge: Gauge, tolerance: Tolerance) 
 
   // A motif that keeps the rules is never rejected.
   claim if divides(motif, below) and is_anchored(motif, below) {
-    succeeds == is_flat(
-      below.size() / motif.span * motif.length(gauge),
-      below.radius + motif.height(gauge),
-      tolerance,
-    )
+    times = below.size() / motif.span
+    reached = levels.of_round(below, motif, times, gauge)
+    succeeds
+      == (is_flat(times * motif.length(gauge), below.radius + motif.height(gauge), tolerance)
+        and estimates.is_within_reach(reached, parts_of(motif.groups), times, gauge))
   }
 
   if motif.span <= 0 or below.size() % motif.span != 0 { fail Rejection.uneven }
@@ -86,8 +87,16 @@ pub fn Round.new(below: Edge, motif: Motif, gauge: Gauge, tolerance: Tolerance) 
   if excess > allowance { fail Rejection.ruffles }
   if excess < -allowance { fail Rejection.cups }
 
-  reached = levels.of_round(below, motif, repeats, gauge)
-  Round { below, motif, gauge, tolerance, repeats, radius, length, levels: reached }
+  edge = Edge {
+    parts: motif.parts(),
+    repeats,
+    radius,
+    levels: levels.of_round(below, motif, repeats, gauge),
+  }
+
+  if not levels.can_reach(edge, gauge) { fail Rejection.too_steep }
+
+  Round { below, motif, gauge, tolerance, repeats, radius, length, levels: edge.levels }
 }
 
 fn has_anchors(motif: Motif, below: Edge) -> Bool {

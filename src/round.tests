@@ -56,3 +56,33 @@ test "a repeat can't stand still or go backward" {
 test "nothing is worked into a picot" {
   expect Round(Edge { ..net, parts: [dc, :picot] }, fans(5), thread, 99) fails :missing_anchor
 }
+
+// A stitch on each of 72 double crochets, which lie at these levels over and over.
+fn on_uneven_ground(ground: Levels, link: Part?) -> Round {
+  below = Edge { parts: [dc], repeats: 72, radius: 50_000, levels: ground }
+  Round(below, Motif { span: 1, groups: [Group { anchor: 0, figure: [dc], link }] }, thread, 99)
+}
+
+test "a drop can be a dc's height and a width for each chain, and not a micrometer more" {
+  limits: List<(Part?, Int)> = [
+    (none, 5_000),
+    (:picot, 5_000),
+    (:chain(1), 7_000),
+    (:chain(3), 11_000),
+  ]
+  (link, limit) = each(limits)
+  expect on_uneven_ground([0, limit], link).repeats == 72
+  expect on_uneven_ground([0, limit + 1], link) fails :too_steep
+}
+
+test "a steep rise or drop is found in a later repeat, or across the join" {
+  ramp: List<Int> = each([0, 3_000, 6_000], [6_000, 3_000, 0])
+  turn = each(0..3)
+  expect on_uneven_ground(ramp[turn..] + ramp[..turn], none) fails :too_steep
+}
+
+test "a single crochet can stand beside a treble on level ground, however their heights round" {
+  size = Gauge { width: 2_000, height: 5_000 + each(0..5) }
+  pair = Group { anchor: 0, figure: [:stitch(:single), :stitch(:treble)] }
+  expect Round(Edge.ring(12, size), Motif { span: 1, groups: [pair] }, size, 99).repeats == 12
+}
