@@ -22,7 +22,7 @@ const tries_per_band = 8
 const tries_per_edging = 12
 
 // The search gives up after this many dead ends in which the work gets no larger than it has been.
-const patience = 1_500
+const patience = 3_000
 
 // The same request always gives the same doily.
 pub fn compose(request: Request) -> Doily {

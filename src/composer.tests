@@ -1,4 +1,5 @@
 import ./layout
+import ./motif { Group }
 
 const thread = Gauge { width: 2_000, height: 5_000 }
 
@@ -16,6 +17,51 @@ test "there's a doily for everyday sizes and gauges" {
   // It ends with an edging, and has only one.
   expect piece.rounds.find_where(worked => worked.motif.parts().has(:picot))
     == piece.rounds.size - 1
+}
+
+test "there's one from 15 cm to 60 cm, seed after seed" {
+  set_time_limit(120s)
+  stitch =
+    each(thread, Gauge { width: 1_300, height: 4_100 }, Gauge { width: 5_000, height: 9_000 })
+  diameter = each(150_000, 370_000, 600_000)
+  piece = compose(request_for(diameter, each(1..=8), stitch))
+  expect (piece.diameter() - diameter).abs() <= stitch.height
+}
+
+// Whether some rounds in a row follow these recipes.
+fn has_rounds(piece: Doily, recipes: [Recipe]) -> Bool {
+  any start in 0..=piece.rounds.size - recipes.size {
+    every at, recipe in recipes {
+      worked = piece.rounds[start + at]
+      unlinked = worked.motif.groups.map(group => Group { ..group, link: none })
+      recipe.drafts(worked.below, piece.gauge).any(draft => draft.motif.groups == unlinked)
+    }
+  }
+}
+
+test "every kind of band and edging turns up in a finished doily" {
+  set_time_limit(120s)
+  var rng = random.new(1), seen = Set<Band>(), edgings = Set<Text>()
+  for seed in 1..=30 {
+    piece = compose(request_for(300_000, seed))
+    for band in Band.all.repeat(8) {
+      if not seen.has(band) and has_rounds(piece, band.recipes(edit rng)) { seen.add(band) }
+    }
+
+    last = piece.edge().parts
+    edgings.add(
+      if last.any(part => part is :stitch(:cluster | :treble_cluster)) {
+        "trefoil"
+      } else if last.has(:chain(1)) {
+        "picot fan"
+      } else {
+        "fan"
+      }
+    )
+  }
+
+  expect seen == Set.of(Band.all)
+  expect edgings.keys().sorted() == ["fan", "picot fan", "trefoil"]
 }
 
 test "a seed repeats its doily, and another seed gives another" {

@@ -13,4 +13,9 @@ for diameter in 20cm 200cm; do
   fi
 done
 
+# In short stitches, the search has to outlast many dead ends.
+for seed in 26 27; do
+  "$PROGRAM" --diameter 60cm --width 1.3mm --height 2mm --seed $seed --chart doily.svg > doily.txt
+done
+
 "$PROGRAM" --help | grep -q usage
