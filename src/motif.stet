@@ -60,8 +60,18 @@ pub fn Motif.parts(self) -> List<Part> {
   claim result == parts_of(@groups)
   claim result.size > 0 and result[0] == @groups[0].figure[0]
 
-  proof flat_map_join(@groups[..1], @groups[1..], group => group.parts())
-  @groups.flat_map(group => group.parts())
+  // This is the search's busiest code, so it allocates only once.
+  var parts = List<Part>()
+  parts.reserve(@groups.sum(group => group.figure.size + 1))
+  for at, group in @groups {
+    invariant parts == parts_of(@groups[..at])
+    invariant if at > 0 { parts.size > 0 and parts[0] == @groups[0].figure[0] }
+
+    parts.extend(group.figure)
+    if group.link is some(link) { parts.push(link) }
+  }
+
+  parts
 }
 
 // For each of the parts, the anchor of the group that it's in.
