@@ -96,6 +96,34 @@ test "a wrong option is named" with scenarios {
   })
 }
 
+// Returns the reason for a refusal, which has to leave the chart's file as it was.
+fn reason_for(measurements: Str) -> Text {
+  run = run_command("{measurements} --chart {each("old.svg", "new.svg")}")
+  expect run.exit_code == 2 and run.stdout == ""
+  expect read_file("old.svg") == "old" and read_file("new.svg") is none
+  run.stderr
+}
+
+test "a stitch that's no taller than it's wide may have been swapped" with scenarios {
+  measurements = each(
+    "--diameter 17.5mm --width 2mm --height 0.7mm --tolerance 25 --seed 261",
+    "--diameter 20cm --width 0.1in --height 2.54mm --seed 1",
+    "--diameter 20cm --width 2mm --height 2.0004mm --seed 1",
+    "--diameter 1000cm --width 5mm --height 2mm --seed 1",
+  )
+  with_tool(() => {
+    reason = reason_for(measurements)
+    expect reason.contains("--width") and reason.contains("--height") and reason.contains("swapped")
+  })
+}
+
+test "a micrometer taller is enough" with scenarios {
+  with_tool(() => {
+    run = run_command("--diameter 1mm --width 2mm --height 2.001mm --seed 1 --chart a.svg")
+    expect run.exit_code == 1 and run.stdout == "" and run.stderr.contains("found no flat doily")
+  })
+}
+
 test "there are no instructions without a chart" with scenarios {
   with_tool(() => {
     run = run_command("--diameter 8cm {thread} --seed 1 --chart missing/a.svg")
