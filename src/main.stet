@@ -40,6 +40,8 @@ spec fn is_as_asked(piece: Doily, options: Options) -> Bool {
     and (2 * piece.radius() - options.diameter.microns).abs() <= options.height.microns
 }
 
+spec fn is_believable(options: Options) -> Bool { options.width.microns < options.height.microns }
+
 // The chart is of the doily that she asked for, and goes where she asked.
 claim before chart.svg(piece, _) {
   any cli.read<Options>(_, _, _, _, _) returned options { is_as_asked(piece, options) }
@@ -78,6 +80,18 @@ fn main() -> u8 {
   claim (result == 0) == (io.write_stdout returned _)
   claim (result == 1) == (composer.compose failed _)
   claim if result is 1 | 2 { io.save never called and io.write_stdout never called }
+
+  // Measurements that can't be hers get a reason, with no search and no look at a file.
+  claim not (any cli.read<Options>(_, _, _, _, _) returned asked { not is_believable(asked) })
+    or (result == 2 and io.report called and io.stat never called and composer.compose never called)
+
+  // No others are refused.
+  claim after cli.read<Options>(_, _, _, _, _) returned asked {
+    not is_believable(asked)
+      or composer.compose called
+      or is_being_printed_to returned true
+      or is_being_printed_to failed _
+  }
 
   options = cli.read<Options>("doily") catch e { return cli.report(e) }
   is_shared = is_being_printed_to(options.chart.path()) catch e {
