@@ -4,7 +4,6 @@
 - **Which stitch is measured?** We take the width and height to be a US double crochet's. The other stitches are estimated from it, and a chain is taken to be as long as a stitch is wide. Someone whose chains are much tighter than that would need a third measurement.
 - **What is the flatness tolerance?** The spec gives no figure. We use 5% of the circumference, either way, and `--tolerance` changes it.
 - **How exact is the diameter?** Rounds come in whole stitches, so we allow one stitch height either way.
-- **Should the chart be drawn to scale?** It is, so symbols cross where a cluster leans far over and where rounds begin. For stitches under half as tall as they're wide, whole rounds merge and can't be counted. We could draw every chart in tall stitches, or refuse such a gauge, which is probably a width and a height that were swapped.
 - **How large can a doily be?** We accept up to 100 m. In stitches of 2 mm by 5 mm, a 2 m chart is 43 MB, a 10 m one takes 2.6 GB of memory, and the search for a larger one can run for over a minute. A limit on the rounds would refuse those at once.
 
 ## Rules that must always hold
@@ -14,6 +13,7 @@
 4. The chart and the written instructions have the same stitches in every round.
 5. The doily is the size I asked for, or I'm told that there's none. I never get half a pattern.
 6. No stitch is farther above or below the next than one dc height plus the chains between them.
+7. Measurements that are refused get me a reason at once, and nothing is written.
 
 ## Other rules that a crocheter would notice
 - A length is from 0.1 mm to 100 m, and is rounded to a micrometer. The instructions use the diameter's unit.

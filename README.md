@@ -14,7 +14,9 @@ Lengths are in `mm`, `cm` or `in`. Each run makes a new design, and puts its num
 
 `--tolerance` is how far a round's length may be from its circle's, in percent, and is 5 by default. The chart is read counterclockwise, and its rounds alternate in color.
 
-It exits with 1 if it finds no doily, 2 for a wrong option, and 3 if it can't write. It may find none for a doily under about fifteen stitch heights across or over about 200 rounds, for a tolerance under 5%, or for stitches that are no taller than they're wide.
+`--height` has to be more than `--width`, since a real dc is taller than it's wide. Otherwise they may have been swapped, and are refused.
+
+It exits with 1 if it finds no doily, 2 for a wrong option, and 3 if it can't write. It may find none for a doily under about fifteen stitch heights across or over about 200 rounds, or for a tolerance under 5%.
 
 ## How flatness is estimated
 
@@ -54,8 +56,9 @@ It's also proved that this check rejects no round that divides evenly, is anchor
 - instructions are only printed once the chart is saved where you asked, and exit code 0 means that both are complete
 - the chart isn't saved over the file that standard output was found to be going to
 - if no doily is found, nothing is saved, no instructions are printed and the exit code is 1
+- measurements outside the limits above, and no others, are refused before any search: a message is given, nothing is saved, no instructions are printed and the exit code is 2
 
-These proofs begin once the options have been read. Reading them is only tested.
+These proofs begin once the options have been read. Reading them is only tested, and so is what each message says.
 
 **The stitches.** For each round, the marks that are laid out for the chart and the steps that are laid out for the instructions are proved to have the same number of each stitch, counting beginning chains and slip stitches. The steps are also proved to slip as far as the first anchor, and to skip just enough to get from each anchor to the next.
 

@@ -13,7 +13,7 @@ import ./round { Tolerance }
 data Options {
   diameter: Length,          // how wide the doily should be
   width: Length,             // the width of one of your double crochets (US terms)
-  height: Length,            // the height of one
+  height: Length,            // the height of one, which is more than its width
   chart: cli.File,           // where to save the chart, as SVG
   seed: Int?,                // which design to make; a new one each time if you leave this out
   tolerance: Tolerance = 5,  // how far a round's length may be from its circle's
@@ -33,14 +33,23 @@ fn is_being_printed_to(path: Path) -> Bool {
   io.stat(path)?.kind == :file and io.is_same_file(path, standard_output())
 }
 
+// Why these measurements must be a slip, if they are.
+fn refusal(options: Options) -> LogLine? {
+  if options.height.microns <= options.width.microns {
+    return "doily: --height must be more than --width, since a double crochet is taller than it's wide; they may be swapped"
+  }
+
+  none
+}
+
+spec fn is_believable(options: Options) -> Bool { options.width.microns < options.height.microns }
+
 spec fn is_as_asked(piece: Doily, options: Options) -> Bool {
   piece.gauge.width == options.width.microns
     and piece.gauge.height == options.height.microns
     and piece.tolerance == options.tolerance
     and (2 * piece.radius() - options.diameter.microns).abs() <= options.height.microns
 }
-
-spec fn is_believable(options: Options) -> Bool { options.width.microns < options.height.microns }
 
 // The chart is of the doily that she asked for, and goes where she asked.
 claim before chart.svg(piece, _) {
@@ -94,6 +103,8 @@ fn main() -> u8 {
   }
 
   options = cli.read<Options>("doily") catch e { return cli.report(e) }
+  if refusal(options) is some(reason) { return io.report(2, reason) }
+
   is_shared = is_being_printed_to(options.chart.path()) catch e {
     return io.report(3, "doily: couldn't save the chart: {e}")
   }
