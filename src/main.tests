@@ -124,6 +124,24 @@ test "a micrometer taller is enough" with scenarios {
   })
 }
 
+test "a diameter of over 1500 stitch widths is refused, with the largest there can be"
+    with scenarios {
+  (diameter, largest) =
+    each(("200in", "118.11024in"), ("300.0001cm", "300cm"), ("10000cm", "300cm"))
+  with_tool(() => {
+    reason = reason_for("--diameter {diameter} {thread} --seed 1")
+    expect reason.contains(" 1500 ") and reason.contains(" {largest} ")
+  })
+}
+
+test "exactly 1500 is allowed, to the nearest micrometer" with scenarios {
+  diameter = each("300cm", "300.00004cm", "118.11024in")
+  with_tool(() => {
+    run = run_command("--diameter {diameter} --width 2mm --height 400cm --seed 1 --chart a.svg")
+    expect run.exit_code == 1 and run.stdout == "" and run.stderr.contains("found no flat doily")
+  })
+}
+
 test "there are no instructions without a chart" with scenarios {
   with_tool(() => {
     run = run_command("--diameter 8cm {thread} --seed 1 --chart missing/a.svg")
