@@ -42,7 +42,10 @@ fn refusal(options: Options) -> LogLine? {
   none
 }
 
-spec fn is_believable(options: Options) -> Bool { options.width.microns < options.height.microns }
+spec fn is_believable(options: Options) -> Bool {
+  options.width.microns < options.height.microns
+    and options.diameter.microns <= 1500 * options.width.microns
+}
 
 spec fn is_as_asked(piece: Doily, options: Options) -> Bool {
   piece.gauge.width == options.width.microns

@@ -1,5 +1,6 @@
 // These tests run the real main on a simulated machine.
 import server/scenarios { read_file, run_command }
+import ./gauge { Measured, Unit }
 
 fn with_tool(scene: fn()) {
   scenarios.run(main, autostart: false, files: [("old.svg", "old")], scene)
@@ -139,6 +140,23 @@ test "exactly 1500 is allowed, to the nearest micrometer" with scenarios {
   with_tool(() => {
     run = run_command("--diameter {diameter} --width 2mm --height 400cm --seed 1 --chart a.svg")
     expect run.exit_code == 1 and run.stdout == "" and run.stderr.contains("found no flat doily")
+  })
+}
+
+type Width = Int where 100 <= it <= 66_666  // No length is too large for a wider stitch.
+
+test "the largest diameter that's named is in her unit, and is accepted" (width: Width, unit: Unit)
+    with scenarios {
+  set_time_limit(120s)
+  stitch = Length { microns: width, unit: :mm }
+  others = "--width {stitch} --height 10000cm"  // No doily fits, so the search is quick.
+  with_tool(() => {
+    reason =
+      reason_for("--diameter {Length { microns: Measured(1500 * width + 1), unit }} {others}")
+    named =
+      reason.words().first_where(word => Length.read(word) is not none) else panic("it names one")
+    expect Length.read(named) == Length { microns: Measured(1500 * width), unit }
+    expect run_command("--diameter {named} {others} --chart a.svg").exit_code == 1
   })
 }
 
