@@ -1,10 +1,7 @@
 # Notes
 
 ## Open questions about the spec
-- **Which stitch is measured?** We take the width and height to be a US double crochet's. The other stitches are estimated from it, and a chain is taken to be as long as a stitch is wide. Someone whose chains are much tighter than that would need a third measurement.
-- **What is the flatness tolerance?** The spec gives no figure. We use 5% of the circumference, either way, and `--tolerance` changes it.
-- **How exact is the diameter?** Rounds come in whole stitches, so we allow one stitch height either way.
-- **How large can a doily be?** We accept up to 100 m. In stitches of 2 mm by 5 mm, a 2 m chart is 43 MB, a 10 m one takes 2.6 GB of memory, and the search for a larger one can run for over a minute. A limit on the rounds would refuse those at once.
+None.
 
 ## Rules that must always hold
 1. Every round comes out even: a whole number of repeats takes me exactly once around.
@@ -17,6 +14,7 @@
 
 ## Other rules that a crocheter would notice
 - A length is from 0.1 mm to 100 m, and is rounded to a micrometer. The instructions use the diameter's unit.
+- If the measurements break more than one limit, a length outside that range is reported first, then a swap, and then a diameter of over 1500 stitch widths.
 - The diameter leaves out the picots.
 - A doily has a chain ring, a center round and a scalloped edging at least. Only the edging has picots.
 - The whole design repeats at least five times, and is the same in a mirror, so a left-handed crocheter can use the same instructions.

@@ -14,9 +14,11 @@ Lengths are in `mm`, `cm` or `in`. Each run makes a new design, and puts its num
 
 `--tolerance` is how far a round's length may be from its circle's, in percent, and is 5 by default. The chart is read counterclockwise, and its rounds alternate in color.
 
-`--height` has to be more than `--width`, since a real dc is taller than it's wide. Otherwise they may have been swapped, and are refused.
+There are two limits, which compare lengths after rounding to a micrometer:
+- `--height` has to be more than `--width`, since a real dc is taller than it's wide. Otherwise you're told that they may be swapped.
+- `--diameter` can be at most 1500 stitch widths, which is 300cm for stitches 2mm wide.
 
-It exits with 1 if it finds no doily, 2 for a wrong option, and 3 if it can't write. It may find none for a doily under about fifteen stitch heights across or over about 200 rounds, or for a tolerance under 5%.
+It exits with 1 if it finds no doily, 2 for a wrong option or a measurement outside those limits, and 3 if it can't write. It may find none for a doily under about fifteen stitch heights across or over about 200 rounds, or for a tolerance under 5%.
 
 ## How flatness is estimated
 

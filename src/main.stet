@@ -4,14 +4,14 @@ import io
 import ./chart
 import ./composer { Request }
 import ./doily { Doily }
-import ./gauge { Gauge, Length }
+import ./gauge { Gauge, Length, Measured }
 import ./instructions
 import ./round { Tolerance }
 
 // Composes a crochet doily that lies flat. Saves its symbol chart, and prints its instructions.
 // Give each length a unit, as in 2.5mm, 30cm or 12in.
 data Options {
-  diameter: Length,          // how wide the doily should be
+  diameter: Length,          // how wide the doily should be, up to 1500 stitch widths
   width: Length,             // the width of one of your double crochets (US terms)
   height: Length,            // the height of one, which is more than its width
   chart: cli.File,           // where to save the chart, as SVG
@@ -33,10 +33,19 @@ fn is_being_printed_to(path: Path) -> Bool {
   io.stat(path)?.kind == :file and io.is_same_file(path, standard_output())
 }
 
+// A wider doily, in stitch widths, can take minutes and gigabytes.
+const max_stitches_across = 1_500
+
 // Why these measurements must be a slip, if they are.
 fn refusal(options: Options) -> LogLine? {
   if options.height.microns <= options.width.microns {
     return "doily: --height must be more than --width, since a double crochet is taller than it's wide; they may be swapped"
+  }
+
+  limit = max_stitches_across * options.width.microns
+  if options.diameter.microns > limit {
+    largest = Length { ..options.diameter, microns: Measured(limit) }
+    return "doily: --diameter can be at most {max_stitches_across} stitch widths, which is {largest} in your stitches; check its unit"
   }
 
   none

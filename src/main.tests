@@ -73,7 +73,7 @@ test "if nothing fits, nothing is written" with scenarios {
 
 test "if nothing fits, the advice leads toward a size that does" with scenarios {
   set_time_limit(120s)
-  centimeters = each(1, 2, 100, 10_000)
+  centimeters = each(1, 2, 100, 300)
   with_tool(() => {
     options = "{thread} --tolerance 2 --seed 1 --chart a.svg"
     expect run_command("--diameter 10cm {options}").exit_code == 0

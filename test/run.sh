@@ -1,8 +1,8 @@
 #!/bin/sh
-# Runs the built program, $PROGRAM, in an empty folder, on a doily and on a tablecloth.
+# Runs the built program, $PROGRAM, in an empty folder, on a doily, a tablecloth and the largest size.
 set -eu
 
-for diameter in 20cm 200cm; do
+for diameter in 20cm 200cm 300cm; do
   "$PROGRAM" --diameter $diameter --width 2mm --height 5mm --seed 1 --chart doily.svg > doily.txt
   grep -q '^Fasten off' doily.txt
   test "$(grep -c '^Rnd ' doily.txt)" = "$(grep -c '<g id="round-' doily.svg)"
