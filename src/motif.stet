@@ -122,6 +122,9 @@ pub fn Edge.part_at(self, index: Int) -> Part { @parts[index.floor_mod(@parts.si
 
 // Whether the edge looks the same after moving along it by this many parts.
 pub fn Edge.repeats_every(self, span: Int) -> Bool {
+  claim result
+    == every at in 0..@parts.size { @parts[(at + span).floor_mod(@parts.size)] == @parts[at] }
+
   for index, part in @parts {
     if @part_at(index + span) != part { return false }
   }
