@@ -63,8 +63,6 @@ fn with_spaces(tops: Levels, parts: [Part], size: Gauge) -> Levels {
 
   var found = List<Int>()
   for place, top in tops {
-    invariant found.size == place and follows_from(found, tops, parts, size)
-
     at = place % parts.size
     found.push(if parts[at].is_space() { of_space(tops, parts, place - at, at, size) } else { top })
   }
@@ -180,9 +178,6 @@ proof fn fills_every_repeat(
       estimates.level(found, repeat * parts.size + end)
         == estimates.level(tops, repeat % distinct * parts.size + end)
     }
-  } by {
-    periods.comes_back(repeat, distinct, parts.size, end, tops.size)
-    periods.keeps_its_part(repeat, end, parts.size, tops.size)
   }
 }
 
@@ -194,7 +189,6 @@ proof fn reaches_all_around(edge: Edge, size: Gauge) {
   claim estimates.is_within_reach(edge.levels, edge.parts, distinct, size)
     == estimates.is_within_reach(edge.levels, edge.parts, edge.repeats, size)
 
-  prove 0 < distinct <= edge.repeats
   prove every repeat in 0..edge.repeats {
     estimates.is_repeat_within_reach(edge.levels, edge.parts, repeat * count, size)
       == estimates.is_repeat_within_reach(edge.levels, edge.parts, repeat % distinct * count, size)
@@ -203,6 +197,7 @@ proof fn reaches_all_around(edge: Edge, size: Gauge) {
       estimates.level(edge.levels, repeat * count + at)
         == estimates.level(edge.levels, repeat % distinct * count + at)
     } by {
+      // Each repeat reads the same levels as one of those that are stored.
       periods.comes_back(repeat, distinct, count, at, edge.levels.size)
     }
   }

@@ -86,9 +86,7 @@ pub fn Motif.anchors(self) -> List<Int> {
   claim result == anchors_of(@groups)
 
   var anchors = List<Int>()
-  for at, group in @groups {
-    invariant anchors == anchors_of(@groups[..at])
-
+  for group in @groups {
     anchors.grow_by(group.figure.size + Int(group.link is not none), group.anchor)
   }
 

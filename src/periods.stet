@@ -15,11 +15,6 @@ pub proof fn splits(repeat: Int, at: Int, repeats: Int, size: Int) {
   claim place / size == repeat and place % size == at and place.floor_mod(repeats * size) == place
 }
 
-pub proof fn keeps_its_part(repeat: Int, at: Int, size: Int, period: Int) {
-  require repeat >= 0, at >= 0, size > 0, period > 0, period % size == 0
-  claim (repeat * size + at).floor_mod(period) % size == at % size
-}
-
 // If a round's repeats and the periods below them both divide into `sectors`, the repeats of one
 // sector pass a whole number of periods.
 pub proof fn comes_out_even(repeats: Int, span: Int, period: Int, sectors: Int, size: Int) {
@@ -33,5 +28,4 @@ pub proof fn comes_out_even(repeats: Int, span: Int, period: Int, sectors: Int, 
 
   spec passed = repeats * span / period / sectors
   prove distinct * span * sectors == passed * period * sectors
-  prove distinct * span == passed * period
 }
