@@ -9,12 +9,17 @@ None.
 3. No round ruffles or cups: its estimated length is within the tolerance of the circle it lies on.
 4. The chart and the written instructions have the same stitches in every round.
 5. The doily is the size I asked for, or I'm told that there's none. I never get half a pattern.
-6. No stitch is farther above or below the next than one dc height plus the chains between them.
+6. No stitch is farther above or below the next than one dc height plus the length of the chains between them.
 7. Measurements that are refused get me a reason at once, and nothing is written.
+8. Every round lies flat and is within reach in the sizes that I measured. An estimate only stands in for what I left out.
+9. A title's number and measurements, with the same tolerance, make that pattern again.
+10. Without `--chain`, `--cluster-width`, `--sc-height` and `--tr-height`, a seed gives exactly the instructions and chart that it gave before there were such options. Values equal to the estimates give the same rounds.
 
 ## Other rules that a crocheter would notice
 - A length is from 0.1 mm to 100 m, and is rounded to a micrometer. The instructions use the diameter's unit.
-- If the measurements break more than one limit, a length outside that range is reported first, then a swap, and then a diameter of over 1500 stitch widths.
+- A stitch's size may be a length over a count from 1 to 1000. It's divided before it's rounded, and the range and every limit apply to the result.
+- If the measurements break more than one limit, only the first of these is reported: a length that's unreadable or outside that range, a swap, `--chain`, `--cluster-width`, `--sc-height`, `--tr-height`, and a diameter of over 1500 stitch widths or 1500 chains.
+- The title adds just those of the four that I gave, in that order, each for one stitch and in the unit that I used. If I gave any, the Gauge line has all six sizes, and the chart's title is made small enough to fit the page.
 - The diameter leaves out the picots.
 - A doily has a chain ring, a center round and a scalloped edging at least. Only the edging has picots.
 - The whole design repeats at least five times, and is the same in a mirror, so a left-handed crocheter can use the same instructions.
