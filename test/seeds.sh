@@ -1,0 +1,21 @@
+#!/bin/sh
+# She may be partway through a doily, so a seed has to go on giving the same chart and instructions.
+# Each checksum is of both, from before chains, clusters, sc and tr could be measured.
+set -eu
+
+while read -r checksum options; do
+  "$PROGRAM" $options --chart doily.svg > doily.txt
+  if [ "$(cat doily.svg doily.txt | cksum | cut -d ' ' -f 1)" != "$checksum" ]; then
+    echo "the pattern for $options has changed"
+    exit 1
+  fi
+done <<END
+1624224557 --diameter 30cm --width 2mm --height 5mm --seed 1
+3983246084 --diameter 8in --width 2mm --height 5mm --seed 7 --tolerance 4
+4106634487 --diameter 60cm --width 1.3mm --height 2mm --seed 26
+3566334564 --diameter 37cm --width 1.301mm --height 4.103mm --seed 3
+3558491562 --diameter 15cm --width 5mm --height 9mm --seed 8
+2581359979 --diameter 25cm --width 5mm --height 6mm --seed 2 --tolerance 99
+1772873286 --diameter 40cm --width 2mm --height 13.14mm --seed 181 --tolerance 30
+417923686 --diameter 11.81102in --width 0.08335in --height 0.19685in --seed -9223372036854775808
+END
