@@ -39,14 +39,37 @@ pub Length is Shown {
 pub Length is FromText {
   misfit = "must be a length such as 2.5mm, 30cm or 12in, from 0.1mm to 10000cm"
 
-  fn read(text: Str) -> Length? {
-    unit = try Unit.all.first_where(each => text.ends_with(each.suffix()))
-    number = text.trim_suffix(unit.suffix()).trim()
+  fn read(text: Str) -> Length? { read_divided(text, 1) }
+}
 
-    // A calculator gives more places than an Amount will read.
-    amount = try (Amount.read(number) else Amount.from_float(try number.to_float(), :half_even))
-    microns = try amount.units.mul_div(unit.microns, 1_000_000, :half_even)
-    Length { microns: try Measured.of(microns), unit }
+type Count = Int where 1 <= it <= 1_000
+
+// The length is divided before it's rounded, and only the result has to be in range.
+fn read_divided(text: Str, count: Count) -> Length? {
+  unit = try Unit.all.first_where(each => text.ends_with(each.suffix()))
+  number = text.trim_suffix(unit.suffix()).trim()
+
+  // A calculator gives more places than an Amount will read.
+  amount = try (Amount.read(number) else Amount.from_float(try number.to_float(), :half_even))
+  microns = try amount.units.mul_div(unit.microns, 1_000_000 * count, :half_even)
+  Length { microns: try Measured.of(microns), unit }
+}
+
+// The length of one stitch, which she may give as that of a swatch over its count of stitches.
+pub data StitchSize { microns: Measured, unit: Unit }
+
+pub StitchSize is Shown {
+  fn text(self) -> Text { "{Length { microns: @microns, unit: @unit }}" }
+}
+
+pub StitchSize is FromText {
+  misfit = "must be a length such as 2.5mm or 5.1cm/30, from 0.1mm to 10000cm for one stitch, with any count from 1 to 1000"
+
+  fn read(text: Str) -> StitchSize? {
+    (length, divisor) = text.cut('/')
+    count = if divisor is some(digits) { try digits.parse_digits(10) } else { 1 }
+    one = try read_divided(length, try Count.of(count))
+    StitchSize { microns: one.microns, unit: one.unit }
   }
 }
 

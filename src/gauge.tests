@@ -25,6 +25,34 @@ test "a length reads back from its text" (length: Length) {
   expect Length.read("{length}") == length
 }
 
+test "a stitch's size may be a length over a count, and keeps its unit" {
+  expect StitchSize.read("5.1cm/30") == StitchSize { microns: 1_700, unit: :cm }
+  expect StitchSize.read("1in/12") == StitchSize { microns: 2_117, unit: :inch }
+  expect StitchSize.read(each("2mm", "2mm/1", "2000 mm/1000"))?.microns == 2_000
+}
+
+test "it's divided before it's rounded, and a tie goes to the even micrometer" {
+  expect StitchSize.read("4.0012mm/2")?.microns == 2_001
+  expect StitchSize.read("4.001mm/2")?.microns == 2_000
+  expect StitchSize.read("4.003mm/2")?.microns == 2_002
+}
+
+test "the range applies to one stitch" {
+  expect StitchSize.read("1mm/10")?.microns == 100
+  expect StitchSize.read("10000000cm/1000")?.microns == 100_000_000
+  expect StitchSize.read(each("1mm/11", "20001cm/2")) is none
+}
+
+test "a count is a whole number from 1 to 1000, and follows the unit" {
+  count = each("", "0", "1001", "-2", "+2", "2.5", "1e1", "2/2", "2cm", "99999999999999999999")
+  expect StitchSize.read("200cm/{count}") is none
+  expect StitchSize.read(each("/2", "1/12in", "-2cm/-2")) is none
+}
+
+test "a stitch's size reads back from its text" (size: StitchSize) {
+  expect StitchSize.read("{size}") == size
+}
+
 test "a size is shown in the crocheter's unit" {
   expect Unit.cm.show(251_260) == "25.13 cm"
   expect Unit.inch.show(254_000) == "10 in"

@@ -4,16 +4,17 @@ import io
 import ./chart
 import ./composer { Request }
 import ./doily { Doily }
-import ./gauge { Gauge, Length, Measured }
+import ./gauge { Gauge, Length, Measured, StitchSize }
 import ./instructions
 import ./round { Tolerance }
 
 // Composes a crochet doily that lies flat. Saves its symbol chart, and prints its instructions.
 // Give each length a unit, as in 2.5mm, 30cm or 12in.
+// A stitch's size may be a length over a count, as in 5.1cm/30 for 30 stitches in 5.1cm.
 data Options {
   diameter: Length,          // how wide the doily should be, up to 1500 stitch widths
-  width: Length,             // the width of one of your double crochets (US terms)
-  height: Length,            // the height of one, which is more than its width
+  width: StitchSize,         // the width of one of your double crochets (US terms)
+  height: StitchSize,        // the height of one, which is more than its width
   chart: cli.File,           // where to save the chart, as SVG
   seed: Int?,                // which design to make; a new one each time if you leave this out
   tolerance: Tolerance = 5,  // how far a round's length may be from its circle's

@@ -105,6 +105,27 @@ fn reason_for(measurements: Str) -> Text {
   run.stderr
 }
 
+test "a swatch's length and count make the same pattern as one stitch's size" with scenarios {
+  with_tool(() => {
+    run = run_command("--diameter 4in --width 1in/12 --height 5cm/10 --seed 7 --chart a.svg")
+    expect run.stdout.starts_with("Doily no. 7: 4in, in stitches of 0.08335in by 0.5cm\n")
+    expect run
+      == run_command("--diameter 4in --width 0.08335in --height 0.5cm --seed 7 --chart b.svg")
+    expect read_file("a.svg") == read_file("b.svg")
+  })
+}
+
+test "a wrong count is refused, and the diameter takes none" with scenarios {
+  (measurements, option) = each(
+    ("--diameter 20cm --width 2cm/0 --height 5mm --seed 1", "--width"),
+    ("--diameter 20cm --width 2mm --height 500cm/1001", "--height"),
+    ("--diameter 20cm/1 {thread}", "--diameter"),
+  )
+  with_tool(() => {
+    expect reason_for(measurements).contains("{option} must be a length")
+  })
+}
+
 test "a stitch that's no taller than it's wide may have been swapped" with scenarios {
   measurements = each(
     "--diameter 17.5mm --width 2mm --height 0.7mm --tolerance 25 --seed 261",
