@@ -1,23 +1,32 @@
 // README.md's estimates, for the claims. They're written apart from the code that measures a round,
 // so that a slip there can't change what "flat" or "within reach" means. Sizes are rounded down.
-import ./gauge { Gauge }
+import ./gauge { Gauge, Measured }
 import ./motif { Edge, Levels, Motif, Part, anchors_of, parts_of }
+
+// An estimate only stands in for a size that she left out.
+spec fn measured_or(measured: Measured?, estimate: Int) -> Int {
+  if measured is some(size) { size } else { estimate }
+}
+
+spec fn one_chain(gauge: Gauge) -> Int { measured_or(gauge.chain, gauge.width) }
 
 spec fn length_of(part: Part, gauge: Gauge) -> Int {
   match part {
-    :stitch(_) => gauge.width
-    :chain(chains) => chains * gauge.width
-    :arch(chains) => 8 * chains * gauge.width / 10
+    :stitch(:single | :double | :treble) => gauge.width
+    :stitch(:cluster | :treble_cluster) => measured_or(gauge.cluster_width, gauge.width)
+    :chain(chains) => chains * one_chain(gauge)
+    :arch(chains) => 8 * chains * one_chain(gauge) / 10
     :picot => 0
   }
 }
 
 spec fn height_of(part: Part, gauge: Gauge) -> Int {
+  single = measured_or(gauge.sc_height, 4 * gauge.height / 10)
   match part {
-    :stitch(:single) => 4 * gauge.height / 10
+    :stitch(:single) => single
     :stitch(:double | :cluster) => gauge.height
-    :stitch(:treble | :treble_cluster) => 14 * gauge.height / 10
-    :arch(chains) => 4 * gauge.height / 10 + 3 * chains * gauge.width / 10
+    :stitch(:treble | :treble_cluster) => measured_or(gauge.tr_height, 14 * gauge.height / 10)
+    :arch(chains) => single + 3 * chains * one_chain(gauge) / 10
     :chain(_) | :picot => 0
   }
 }
@@ -45,7 +54,7 @@ pub fn has_true_arches(parts: [Part]) -> Bool {
 
 // The ring's chains make up its circumference.
 pub spec fn is_radius_of_ring(radius: Int, chains: Int, gauge: Gauge) -> Bool {
-  628_318 * radius <= 100_000 * chains * gauge.width < 628_319 * (radius + 1)
+  628_318 * radius <= 100_000 * chains * one_chain(gauge) < 628_319 * (radius + 1)
 }
 
 pub spec fn level(levels: Levels, place: Int) -> Int { levels[place.floor_mod(levels.size)] }
@@ -123,7 +132,7 @@ pub spec fn is_space_level(
     every to in at + 1..=parts.size {
       if are_neighbors(parts, from, to) {
         (before, after) = (level(levels, start + from), level(levels, start + to))
-        (midway, rise) = ((before + after) / 2, 3 * chains_in(parts[at]) * gauge.width / 10)
+        (midway, rise) = ((before + after) / 2, 3 * chains_in(parts[at]) * one_chain(gauge) / 10)
         found == max(
           midway,
           max(
@@ -153,7 +162,7 @@ pub spec fn is_repeat_within_reach(
     every to in 0..=parts.size {
       if are_neighbors(parts, from, to) {
         (level(levels, start + from) - level(levels, start + to)).abs()
-          <= gauge.height + gauge.width * parts[from..to].sum(part => chains_in(part))
+          <= gauge.height + one_chain(gauge) * parts[from..to].sum(part => chains_in(part))
       }
     }
   }

@@ -74,16 +74,35 @@ pub StitchSize is FromText {
 }
 
 // These are US terms. A cluster is three stitches that are closed together, so it has one top.
-// `fifths` is the stitch's height, in fifths of a double crochet's.
-pub table Stitch | fifths: Int {
-  single         | 2
-  double         | 5
-  treble         | 7
-  cluster        | 5
-  treble_cluster | 7
+pub type Stitch = single | double | treble | cluster | treble_cluster
+
+// The size of one double crochet, and whichever other sizes she measured. The rest are estimated.
+pub data Gauge {
+  width: Measured,
+  height: Measured,
+  chain: Measured? = none,
+  cluster_width: Measured? = none,
+  sc_height: Measured? = none,
+  tr_height: Measured? = none,
 }
 
-// The size of one double crochet. Every stitch is taken to be this wide, and a chain this long.
-pub data Gauge { width: Measured, height: Measured }
+pub fn Gauge.chain_length(self) -> Int { @chain else @width }
 
-pub fn Gauge.height_of(self, stitch: Stitch) -> Int { @height * stitch.fifths / 5 }
+pub fn Gauge.width_of(self, stitch: Stitch) -> Int {
+  match stitch {
+    :single | :double | :treble => @width
+    :cluster | :treble_cluster => @cluster_width else @width
+  }
+}
+
+pub fn Gauge.height_of(self, stitch: Stitch) -> Int {
+  match stitch {
+    :single => if @sc_height is some(measured) { measured } else { @height * 2 / 5 }
+    :double | :cluster => @height
+    :treble | :treble_cluster => if @tr_height is some(measured) {
+      measured
+    } else {
+      @height * 7 / 5
+    }
+  }
+}

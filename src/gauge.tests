@@ -62,3 +62,19 @@ test "other stitches are sized from the double crochet" {
   gauge = Gauge { width: 2_000, height: 5_000 }
   expect Stitch.all.map(stitch => gauge.height_of(stitch)) == [2_000, 5_000, 7_000, 5_000, 7_000]
 }
+
+test "an estimate only stands in for a size that's left out" {
+  plain = Gauge { width: 2_000, height: 5_000 }
+  expect plain.chain_length() == 2_000 and Gauge { ..plain, chain: 1_700 }.chain_length() == 1_700
+  expect Stitch.all.map(stitch => Gauge { ..plain, cluster_width: 2_600 }.width_of(stitch))
+    == [2_000, 2_000, 2_000, 2_600, 2_600]
+  expect Stitch.all.map(stitch => Gauge { ..plain, sc_height: 2_500 }.height_of(stitch))
+    == [2_500, 5_000, 7_000, 5_000, 7_000]
+  expect Stitch.all.map(stitch => Gauge { ..plain, tr_height: 7_500 }.height_of(stitch))
+    == [2_000, 5_000, 7_500, 5_000, 7_500]
+}
+
+test "an estimate may be outside the range of a measurement" {
+  expect Gauge { width: 100, height: 200 }.height_of(:single) == 80
+  expect Gauge { width: 100, height: 100_000_000 }.height_of(:treble) == 140_000_000
+}

@@ -78,7 +78,7 @@ fn of_space(tops: Levels, parts: [Part], start: Int, at: Int, size: Gauge) -> In
   from = parts[..at].find_last_where(part => part is :stitch(_)) else panic("a stitch comes first")
   to = next_stitch(parts, at)
   (before, after) = (level_at(tops, start + from), level_at(tops, start + to))
-  rise = size.width * parts[at].chains() * 3 / 10
+  rise = size.chain_length() * parts[at].chains() * 3 / 10
   var level = (before + after) / 2
   if parts[from] is :stitch(:single) { level = max(level, before + rise) }
   if parts[to % parts.size] is :stitch(:single) { level = max(level, after + rise) }
@@ -123,7 +123,7 @@ fn can_reach_in(edge: Edge, start: Int, size: Gauge) -> Bool {
     drop = level_at(edge.levels, start + from) - level_at(edge.levels, start + to)
     chains = edge.parts[from..to].sum(each => each.chains())
     prove estimates.are_neighbors(edge.parts, from, to)
-    if drop.abs() > size.height + size.width * chains { return false }
+    if drop.abs() > size.height + size.chain_length() * chains { return false }
   }
 
   true

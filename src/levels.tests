@@ -30,3 +30,8 @@ test "repeats differ if the places under them do, and the last leads back to the
   posts = Motif { span: 2, groups: [Group { anchor: 0, figure: [dc], link: :chain(1) }] }
   expect of_round(below, posts, 6, thread) == [5_100, 5_400, 5_700, 5_350, 5_000, 5_050]
 }
+
+test "levels use the heights and the chain that she measured" {
+  size = Gauge { ..thread, chain: 1_703, sc_height: 2_500, tr_height: 7_500 }
+  expect in_ring([sc, :arch(4), tr, :arch(5)], size) == [2_500, 5_000, 7_500, 5_054]
+}

@@ -20,9 +20,9 @@ pub fn Part.chains(self) -> Int {
 // chain's length, and rises by 3/10 of it above the single crochet that it springs from.
 pub fn Part.width(self, gauge: Gauge) -> Int {
   match self {
-    :stitch(_) => gauge.width
-    :chain(chains) => gauge.width * chains
-    :arch(chains) => gauge.width * chains * 4 / 5
+    :stitch(stitch) => gauge.width_of(stitch)
+    :chain(chains) => gauge.chain_length() * chains
+    :arch(chains) => gauge.chain_length() * chains * 4 / 5
     :picot => 0
   }
 }
@@ -31,7 +31,7 @@ pub fn Part.width(self, gauge: Gauge) -> Int {
 pub fn Part.height(self, gauge: Gauge) -> Int {
   match self {
     :stitch(stitch) => gauge.height_of(stitch)
-    :arch(chains) => gauge.height_of(:single) + gauge.width * chains * 3 / 10
+    :arch(chains) => gauge.height_of(:single) + gauge.chain_length() * chains * 3 / 10
     :chain(_) | :picot => 0
   }
 }
@@ -135,5 +135,5 @@ pub fn Edge.ring(chains: Chains, gauge: Gauge) -> Edge {
   claim result.parts == [:chain(1)] and result.repeats == chains and result.levels == [0]
   claim estimates.is_radius_of_ring(result.radius, chains, gauge)
 
-  Edge { parts: [:chain(1)], repeats: chains, radius: gauge.width * chains * 113 / 710 }
+  Edge { parts: [:chain(1)], repeats: chains, radius: gauge.chain_length() * chains * 113 / 710 }
 }

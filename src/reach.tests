@@ -2,15 +2,22 @@
 import ./composer { Request }
 import ./crocheter { Worked }
 import ./gauge { Gauge }
+import ./hands { Hand }
 import ./instructions
 import ./round { Tolerance }
 
-// A stitch's height, in tenths of a double crochet's.
-table tenths(place: Str) -> Int? {
-  "sc"            => 4
-  "dc" or "cl"    => 10
-  "tr" or "tr-cl" => 14
-  else            => none
+// A stitch's height, as she measured it or else as it's estimated.
+fn height_of(place: Str, size: Gauge) -> Int? {
+  match place {
+    "sc" => if size.sc_height is some(height) { Int(height) } else { size.height * 4 / 10 }
+    "dc" | "cl" => size.height
+    "tr" | "tr-cl" => if size.tr_height is some(height) {
+      Int(height)
+    } else {
+      size.height * 14 / 10
+    }
+    else => none
+  }
 }
 
 fn chains_in(place: Str) -> Int {
@@ -22,24 +29,23 @@ fn chains_in(place: Str) -> Int {
 fn survey(worked: Worked, below: [Int], size: Gauge) -> (List<Int>, List<Text>) {
   var levels = worked.footings.map(footing => below[footing]), stitches = List<Int>()
   for at, place in worked.places {
-    height = tenths(place) else continue
-    levels[at] += size.height * height / 10
+    height = height_of(place, size) else continue
+    levels[at] += height
     stitches.push(at)
   }
 
+  chain = size.chain else size.width
   var drops = List<Text>()
   for index, from in stitches {
     end = stitches.get(index + 1) else worked.places.size
     to = end % worked.places.size  // The last stitch leads across the join to the first.
     chains = worked.places[from + 1..end].sum(place => chains_in(place))
     drop = (levels[from] - levels[to]).abs()
-    if drop > size.height + chains * size.width {
-      drops.push_unique("{drop} microns on {chains} ch")
-    }
+    if drop > size.height + chains * chain { drops.push_unique("{drop} microns on {chains} ch") }
 
     var level = (levels[from] + levels[to]) / 2
     for side in [from, to].filter(at => worked.places[at] == "sc") {
-      level = max(level, levels[side] + 3 * chains * size.width / 10)
+      level = max(level, levels[side] + 3 * chains * chain / 10)
     }
 
     for at in from + 1..end { levels[at] = level }
@@ -90,4 +96,16 @@ test "it reaches from every stitch to the next, in any stitches and at any toler
   size = Gauge { width, height: width * percent / 100 }
   request = Request { diameter: size.height * across, gauge: size, tolerance, seed }
   expect_within_reach(request) catch composer.NothingFits {} { expect tolerance < 5 }
+}
+
+test "it reaches in the sizes that she measured" (
+  hand: Hand,
+  across: StitchesAcross,
+  tolerance: Tolerance,
+  seed: Int,
+) {
+  set_time_limit(120s)
+  size = hand.gauge()
+  request = Request { diameter: size.height * across, gauge: size, tolerance, seed }
+  expect_within_reach(request) catch composer.NothingFits {} {}
 }

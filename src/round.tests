@@ -58,9 +58,9 @@ test "nothing is worked into a picot" {
 }
 
 // A stitch on each of 72 double crochets, which lie at these levels over and over.
-fn on_uneven_ground(ground: Levels, link: Part?) -> Round {
+fn on_uneven_ground(ground: Levels, link: Part?, size: Gauge = thread) -> Round {
   below = Edge { parts: [dc], repeats: 72, radius: 50_000, levels: ground }
-  Round(below, Motif { span: 1, groups: [Group { anchor: 0, figure: [dc], link }] }, thread, 99)
+  Round(below, Motif { span: 1, groups: [Group { anchor: 0, figure: [dc], link }] }, size, 99)
 }
 
 test "a drop can be a dc's height and a width for each chain, and not a micrometer more" {
@@ -85,4 +85,50 @@ test "a single crochet can stand beside a treble on level ground, however their 
   size = Gauge { width: 2_000, height: 5_000 + each(0..5) }
   pair = Group { anchor: 0, figure: [:stitch(:single), :stitch(:treble)] }
   expect Round(Edge.ring(12, size), Motif { span: 1, groups: [pair] }, size, 99).repeats == 12
+}
+
+const her_hand = Gauge {
+  ..thread,
+  chain: 1_700,
+  cluster_width: 2_600,
+  sc_height: 2_500,
+  tr_height: 7_500,
+}
+
+test "the ring and a round of clusters are measured in her own sizes" {
+  ring = Edge.ring(8, her_hand)
+  expect ring.radius == 2_164
+
+  clusters = Motif {
+    span: 1,
+    groups: [Group { anchor: 0, figure: [:stitch(:cluster)], link: :chain(2) }],
+  }
+
+  expect Round(ring, clusters, her_hand, 5) fails :ruffles
+
+  round = Round(ring, clusters, her_hand, 7)
+  expect (round.length, round.circumference()) == (48_000, 45_012)
+}
+
+test "so is an arch, whose span and height are each rounded down once" {
+  arch = Part.arch(5)
+  expect (arch.width(her_hand), arch.height(her_hand)) == (6_800, 5_050)
+
+  odd = Gauge { ..her_hand, chain: 1_703 }
+  expect (arch.width(odd), arch.height(odd)) == (6_812, 5_054)
+}
+
+test "reach is a dc's height and the length of her own chains" {
+  expect on_uneven_ground([0, 8_400], :chain(2), her_hand).repeats == 72
+  expect on_uneven_ground([0, 8_401], :chain(2), her_hand) fails :too_steep
+}
+
+test "a treble that's over a dc taller than her single crochet needs a chain beside it" {
+  (sc, tr) = (Part.stitch(:single), Part.stitch(:treble))
+  touching = Motif { span: 1, groups: [Group { anchor: 0, figure: [sc, tr] }] }
+  chained = Motif { span: 1, groups: [Group { anchor: 0, figure: [sc, :arch(1), tr, :arch(1)] }] }
+  (ring, taller) = (Edge.ring(12, her_hand), Gauge { ..her_hand, tr_height: 7_501 })
+  expect Round(ring, touching, her_hand, 99).repeats == 12
+  expect Round(ring, touching, taller, 99) fails :too_steep
+  expect Round(ring, chained, taller, 99).repeats == 12
 }
