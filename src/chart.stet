@@ -1,6 +1,7 @@
 // The symbol chart, as an SVG picture.
 import markup
 import ./doily { Doily }
+import ./gauge { Gauge }
 import ./marks { Mark, Rim, Spot }
 import ./symbols { Symbol }
 
@@ -11,28 +12,36 @@ const scale = 10.0
 const inks: List<Text> = ["#23395d", "#a8375a"]
 const paper = "#fffdf7"
 
+// Any shorter, and a cross's upright or a cluster's bar would be lost among the other strokes.
+const shortest_stroke = 4.4
+
 fn number(value: F64) -> Text { value.to_fixed(1) }
 
 // A symbol that stands on the origin, points up and is `length` long.
-fn shape(symbol: Symbol, length: F64) -> Text {
-  middle = -length / 2.0
-  bar = "M-3.4 {number(-length)}h6.8"
+fn shape(symbol: Symbol, length: F64, stretch: F64) -> Text {
+  (middle, bow, across) = (-length / 2.0, 4.8 * stretch, max(6.8 * stretch, shortest_stroke))
+  bar = "M{number(-across / 2.0)} {number(-length)}h{number(across)}"
   match symbol {
-    :chain => oval(0.0, middle, 2.0, min(0.46 * length, 4.6))
+    :chain => oval(0.0, middle, 2.0, min(0.46 * length, 4.6 * stretch))
     :slip => oval(0.0, middle, 1.3, 1.3) + oval(0.0, middle, 0.5, 0.5)  // These merge into a dot.
-    :single => "M-3 {number(middle)}h6m-3 -3v6"
+    :single => cross(middle, max(6.0 * stretch, shortest_stroke))
     :double => bar + posts([0.0], length, [0.0])
     :treble => bar + posts([0.0], length, [-1.6, 1.6])
-    :cluster => bar + posts([-4.8, 0.0, 4.8], length, [0.0])
-    :treble_cluster => bar + posts([-4.8, 0.0, 4.8], length, [-1.6, 1.6])
+    :cluster => bar + posts([-bow, 0.0, bow], length, [0.0])
+    :treble_cluster => bar + posts([-bow, 0.0, bow], length, [-1.6, 1.6])
     // The chains that lift the hook stand where the third post would be.
-    :first_cluster => bar + posts([-4.8, 0.0], length, [0.0])
-    :first_treble_cluster => bar + posts([-4.8, 0.0], length, [-1.6, 1.6])
+    :first_cluster => bar + posts([-bow, 0.0], length, [0.0])
+    :first_treble_cluster => bar + posts([-bow, 0.0], length, [-1.6, 1.6])
     :picot => oval(-3.4, -6.4, 1.6, 3.0)
       + oval(0.0, -11.2, 3.0, 1.6)
       + oval(3.4, -6.4, 1.6, 3.0)
       + oval(0.0, -2.2, 0.5, 0.5)
   }
+}
+
+fn cross(y: F64, height: F64) -> Text {
+  (up, down) = (number(-height / 2.0), number(height))
+  "M-3 {number(y)}h6m-3 {up.without_trailing_zeros()}v{down.without_trailing_zeros()}"
 }
 
 fn oval(x: F64, y: F64, across: F64, up: F64) -> Text {
@@ -53,12 +62,12 @@ fn posts(bows: [F64], length: F64, slashes: [F64]) -> Text {
   path
 }
 
-fn draw(symbol: Symbol, x: F64, y: F64, degrees: F64, length: F64) -> Html {
+fn draw(symbol: Symbol, x: F64, y: F64, degrees: F64, length: F64, stretch: F64 = 1.0) -> Html {
   place = "translate({number(x)} {number(y)}) rotate({number(degrees)})"
-  "<path class=\"{symbol.name}\" transform=\"{place}\" d=\"{shape(symbol, length)}\"/>\n"
+  "<path class=\"{symbol.name}\" transform=\"{place}\" d=\"{shape(symbol, length, stretch)}\"/>\n"
 }
 
-fn draw_mark(mark: Mark) -> Html {
+fn draw_mark(mark: Mark, size: Gauge) -> Html {
   degrees = (mark.to.x() - mark.from.x()).atan2(mark.from.y() - mark.to.y()).to_degrees()
   draw(
     mark.symbol,
@@ -66,16 +75,17 @@ fn draw_mark(mark: Mark) -> Html {
     scale * mark.from.y(),
     degrees,
     scale * mark.from.distance(mark.to),
+    marks.stretch(mark.symbol, size),
   )
 }
 
 // A round's number goes beside the first chain that lifts the hook, wherever there's most room.
-fn draw_numbers(rounds: [List<Mark>]) -> List<Html> {
+fn draw_numbers(rounds: [List<Mark>], size: Gauge) -> List<Html> {
   var labels = List<Html>(), taken = List<Spot>()
   for at in 1..rounds.size {
     lift = rounds[at].first_where(mark => mark.symbol == :chain) else panic("a round has a lift")
     with_neighbors = rounds[at - 1..].first_items(3).join([])
-    spot = marks.spot_for_number("{at}".size, lift.to, with_neighbors, taken)
+    spot = marks.spot_for_number("{at}".size, lift.to, with_neighbors, taken, size)
     (x, y) = (number(scale * spot.x()), number(scale * spot.y() + 3.0))
     labels.push("<text x=\"{x}\" y=\"{y}\" fill=\"{ink(at)}\">{at}</text>\n")
     taken.push(spot)
@@ -87,8 +97,9 @@ fn draw_numbers(rounds: [List<Mark>]) -> List<Html> {
 fn ink(round_number: Int) -> Str { inks[(round_number + 1) % inks.size] }
 
 fn draw_rounds(piece: Doily) -> Html {
-  var rounds: List<List<Mark>> = [marks.ring(piece.ring_chains)]  // The ring is round 0.
-  var below = Rim.of_ring(piece.ring_chains)
+  // The ring is round 0.
+  var rounds: List<List<Mark>> = [marks.ring(piece.ring_chains, piece.gauge)]
+  var below = Rim.of_ring(piece.ring_chains, piece.gauge)
   for worked in piece.rounds {
     (drawn, rim) = marks.of_round(worked, below)
     rounds.push(drawn)
@@ -98,14 +109,15 @@ fn draw_rounds(piece: Doily) -> Html {
   var groups = List<Html>()
   for at, drawn in rounds {
     id = if at == 0 { "ring" } else { "round-{at}" }
-    groups.push("<g id=\"{id}\" stroke=\"{ink(at)}\">\n{drawn.map(draw_mark)}</g>\n")
+    paths = drawn.map(mark => draw_mark(mark, piece.gauge))
+    groups.push("<g id=\"{id}\" stroke=\"{ink(at)}\">\n{paths}</g>\n")
   }
 
   // A solid round has no room for its number, so the numbers are pale and lie under the symbols.
   """
     <g id="numbers" font-size="9" font-weight="bold" font-family="sans-serif" text-anchor="middle"
       fill-opacity="0.55">
-    {draw_numbers(rounds)}</g>
+    {draw_numbers(rounds, piece.gauge)}</g>
     {groups}
     """
 }
@@ -133,7 +145,7 @@ pub fn svg(piece: Doily, title: Str) -> Text {
   height = key_top + used.size.ceil_div(key_columns) * key_row
 
   // Picots stand about one and a half stitch widths beyond the last round.
-  extent = scale * (F64(piece.diameter()) / F64(piece.gauge.width) + 3.0)
+  extent = scale * (piece.gauge.in_widths(piece.diameter()) + 3.0)
   zoom = F64(page - 2 * margin) / extent
   picture: Html = """
     <svg xmlns="http://www.w3.org/2000/svg" viewBox="0 0 {page} {height}" font-family="Georgia, serif"

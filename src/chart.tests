@@ -1,9 +1,13 @@
-import ./gauge { Gauge }
+import ./chart_reader { Sign, origin }
+import ./gauge { Measured }
 import ./motif { Group, Motif }
+import ./round { Tolerance }
 import ./vocabulary { fan }
 
-fn cluster_center() -> Doily {
-  var piece = Doily(Gauge { width: 2_000, height: 5_000 }, 5, 8)
+const thread = Gauge { width: 2_000, height: 5_000 }
+
+fn cluster_center(size: Gauge = thread, tolerance: Tolerance = 5) -> Doily {
+  var piece = Doily(size, tolerance, 8)
   piece.work(Motif {
     span: 1,
     groups: [Group { anchor: 0, figure: fan(:cluster, 1), link: :chain(2) }],
@@ -36,4 +40,55 @@ test "slip stitches can run on past the first repeat of the round before" {
 
   // A ch-2, a cluster, half a ch-2 and the join
   expect second.count(`class="slip"`) == 2 + 1 + 1 + 1
+}
+
+// A stitch width of 2 mm is 10 on the chart.
+fn is_about(drawn: F64, microns: Int) -> Bool { (drawn - F64(microns) / 200.0).abs() < 0.3 }
+
+fn last_sign(picture: Str, id: Str, name: Str) -> Sign {
+  chart_reader.signs(picture, id).last_where(sign => sign.name == name) else panic("it's drawn")
+}
+
+test "the ring and each symbol are to scale in her own sizes" {
+  (chain, cluster, single, treble) =
+    each((1_700, 2_600, 2_500, 7_500), (1_000, 4_000, 4_900, 5_100), (4_000, 1_000, 1_400, 10_000))
+  size = Gauge {
+    ..thread,
+    chain: Measured(chain),
+    cluster_width: Measured(cluster),
+    sc_height: Measured(single),
+    tr_height: Measured(treble),
+  }
+
+  var piece = cluster_center(size, 99)
+  piece.work(Motif {
+    span: 2,
+    groups: [Group { anchor: 0, figure: fan(:treble, 1), link: :chain(4) }],
+  })
+
+  piece.work(Motif {
+    span: 2,
+    groups: [Group { anchor: 0, figure: fan(:single, 1), link: :arch(6) }],
+  })
+
+  picture = svg(piece, "")
+
+  ring = 8 * chain * 113 / 710
+  link = last_sign(picture, "ring", "ch")
+  expect is_about(link.foot.distance(origin), ring) and is_about(link.ink, chain * 9 / 10)
+
+  puff = last_sign(picture, "round-1", "cl")
+  expect puff.posts.map(point => point.distance_to_line(puff.foot, puff.top)).max() is some(bow)
+    and is_about(2.0 * bow, cluster * 96 / 100)
+
+  rim = ring + 5_000 + treble
+  expect is_about(last_sign(picture, "round-2", "tr").top.distance(origin), rim)
+
+  knot = last_sign(picture, "round-3", "sc")
+  expect is_about(knot.top.distance(origin), rim + single) and is_about(knot.ink, single * 7 / 10)
+
+  arches = chart_reader.signs(picture, "round-3").filter(sign => sign.name == "ch")
+  expect arches.map(sign => sign.top.distance(origin)).max() is some(peak)
+    // A chain hangs just under its height.
+    and is_about(peak + 1.2, rim + single + 6 * chain * 3 / 10)
 }

@@ -31,6 +31,7 @@ pub data Sign {
   foot: Point,
   top: Point,
   posts: List<Point>,  // points all along its posts, if it has any
+  ink: F64,            // how long its ovals or its upright line are drawn
 }
 
 pub fn Sign.middle(self) -> Point { @foot.toward(@top, 0.5) }
@@ -151,6 +152,11 @@ fn Strokes.length(self) -> F64 {
   -(top + bottom)
 }
 
+fn Strokes.ink(self) -> F64 {
+  if @arcs.first() is some(arc) { return 2.0 * arc.up }
+  @lines.filter(line => line.is_upright()).sum(line => line.from.distance(line.to))
+}
+
 fn translation(tag: Str) -> Point {
   [x, y] = numbers(between(tag, `transform="translate(`, ")")) else panic("expected a point")
   Point { x, y }
@@ -165,7 +171,13 @@ fn read_sign(tag: Str) -> Sign {
     List.filled_by(21, step => post.at(F64(step) / 20.0).turned(angle).plus(foot.x, foot.y))
   })
 
-  Sign { name, foot, top: foot.plus(length * angle.sin(), -length * angle.cos()), posts }
+  Sign {
+    name,
+    foot,
+    top: foot.plus(length * angle.sin(), -length * angle.cos()),
+    posts,
+    ink: strokes.ink(),
+  }
 }
 
 fn group(svg: Str, id: Str) -> Text { between(svg, "<g id=\"{id}\"", "</g>") }

@@ -106,3 +106,16 @@ pub fn Gauge.height_of(self, stitch: Stitch) -> Int {
     }
   }
 }
+
+// Whether every size is just what would be estimated from the double crochet.
+pub fn Gauge.is_as_estimated(self) -> Bool {
+  plain = Gauge { width: @width, height: @height }
+  @chain_length() == plain.chain_length()
+    and Stitch.all.all(
+      stitch => @width_of(stitch) == plain.width_of(stitch)
+        and @height_of(stitch) == plain.height_of(stitch)
+    )
+}
+
+// A size in stitch widths.
+pub fn Gauge.in_widths(self, microns: Int) -> F64 { F64(microns) / F64(@width) }

@@ -32,3 +32,18 @@ pub fn Hand.gauge(self) -> Gauge {
     tr_height: @treble.map(percent => share(height, percent)),
   }
 }
+
+// Her sizes in micrometers, with README.md's estimates for those that she left out.
+pub data Sizes { width: F64, height: F64, chain: F64, cluster: F64, single: F64, treble: F64 }
+
+pub fn sizes(size: Gauge) -> Sizes {
+  (width, height) = (F64(size.width), F64(size.height))
+  Sizes {
+    width,
+    height,
+    chain: size.chain.map(microns => F64(microns)) else width,
+    cluster: size.cluster_width.map(microns => F64(microns)) else width,
+    single: size.sc_height.map(microns => F64(microns)) else (0.4 * height),
+    treble: size.tr_height.map(microns => F64(microns)) else (1.4 * height),
+  }
+}

@@ -58,17 +58,36 @@ pub type Rim {
   marks: List<Mark>,
 }
 
-pub fn ring(chains: Chains) -> List<Mark> {
-  radius = F64(chains) / tau
+// With only estimates to go by, a single crochet is a small cross of this length, whatever its
+// height.
+const plain_cross = 0.65
+
+// How far a symbol is stretched to suit her sizes: a chain in length, a cluster in width, and a
+// single crochet in height.
+pub fn stretch(symbol: Symbol, size: Gauge) -> F64 {
+  match symbol {
+    :chain => size.in_widths(size.chain_length())
+    :cluster | :treble_cluster | :first_cluster | :first_treble_cluster =>
+      size.in_widths(size.width_of(:cluster))
+    :single if not size.is_as_estimated() =>
+      size.in_widths(size.height_of(:single)) / (foot_gap + plain_cross)
+    :slip | :single | :double | :treble | :picot => 1.0
+  }
+}
+
+pub fn ring(chains: Chains, size: Gauge) -> List<Mark> {
+  chain = stretch(:chain, size)
+  radius = F64(chains) * chain / tau
   List.filled_by(chains, at => Mark {
     symbol: :chain,
-    from: Spot { angle: F64(at) / radius, radius },
-    to: Spot { angle: F64(at + 1) / radius, radius },
+    from: Spot { angle: F64(at) * chain / radius, radius },
+    to: Spot { angle: F64(at + 1) * chain / radius, radius },
   }) + [slip_at(Spot { angle: 0.0, radius })]
 }
 
-pub fn Rim.of_ring(chains: Chains) -> Rim {
-  Rim { start: 0.0, crests: [F64(chains) / tau + 0.15], marks: ring(chains) }
+pub fn Rim.of_ring(chains: Chains, size: Gauge) -> Rim {
+  marks = ring(chains, size)
+  Rim { start: 0.0, crests: [marks[0].from.radius + 0.15], marks }
 }
 
 // A straight chain is drawn a little below the tops beside it, and a foot a little above what it's
@@ -102,8 +121,8 @@ fn leeway(placed: Placed) -> F64 {
 // The foot and top of a group's part, if it's a stitch. Its anchor reaches the radius `crest`.
 fn stand(worked: Round, placed: Placed, at: Int, crest: F64) -> (Spot, Spot)? {
   :stitch(stitch) = placed.group.parts()[at] else return none
-  base = F64(worked.below.radius) / F64(worked.gauge.width)
-  height = F64(worked.gauge.height_of(stitch)) / F64(worked.gauge.width)
+  base = worked.gauge.in_widths(worked.below.radius)
+  height = worked.gauge.in_widths(worked.gauge.height_of(stitch))
   angle = placed.angles[at]
   slide = if stitch is :single {
     angle - placed.foot
@@ -116,8 +135,14 @@ fn stand(worked: Round, placed: Placed, at: Int, crest: F64) -> (Spot, Spot)? {
     radius: crest + foot_gap,
   }
 
-  // A single crochet is drawn as a small upright cross, whatever its height.
-  if stitch is :single { return (foot, foot.moved(0.0, 0.65)) }
+  // A single crochet stands upright on its anchor.
+  if stitch is :single {
+    if worked.gauge.is_as_estimated() { return (foot, foot.moved(0.0, plain_cross)) }
+    return (
+      Spot { ..foot, radius: crest + min(foot_gap, height / 4.0) },
+      Spot { ..foot, radius: crest + height },
+    )
+  }
 
   // A stitch that leans doesn't reach as high, which is what rounds a fan.
   lean = (angle - foot.angle) * base / height
@@ -142,11 +167,12 @@ fn curve(from: Spot, to: Spot, bulge: F64, pieces: Int) -> List<Spot> {
   })
 }
 
-// The top of the nearest stitch from part `at` on, in the direction of `step`.
-fn nearest_top(ends: [(Spot, Spot)?], at: Int, step: Int) -> Spot {
+// The top of the nearest stitch from part `at` on, in the direction of `step`, and which part it
+// is.
+fn nearest_top(ends: [(Spot, Spot)?], at: Int, step: Int) -> (Spot, Int) {
   var index = at
   loop {
-    if ends[index] is some((_, top)) { return top }
+    if ends[index] is some((_, top)) { return (top, index) }
     index += step
   }
 }
@@ -155,24 +181,25 @@ fn nearest_top(ends: [(Spot, Spot)?], at: Int, step: Int) -> Spot {
 fn outline(worked: Round, parts: [Part], ends: [(Spot, Spot)?], at: Int) -> (List<Spot>, F64) {
   if ends[at] is some((foot, top)) { return ([foot, top], top.radius) }
 
-  before = nearest_top(ends, at, -1)
-  after = nearest_top(ends, at, 1)
+  (before, first) = nearest_top(ends, at, -1)
+  (after, last) = nearest_top(ends, at, 1)
   :chain(chains) | :arch(chains) =
     parts[at] else return ([before, before.moved(0.0, 1.5)], before.radius)
 
-  from = before.moved(0.45, -chain_drop)
-  to = after.moved(-0.45, -chain_drop)
+  size = worked.gauge
+  from = before.moved(0.45 * size.in_widths(parts[first].width(size)), -chain_drop)
+  to = after.moved(-0.45 * size.in_widths(parts[last % parts.size].width(size)), -chain_drop)
   level = (from.radius + to.radius) / 2.0
 
   // An arch rises to its own height, and a straight chain toward its round's, if it's long enough.
   (peak, give) = if parts[at] is :arch(_) {
-    (worked.below.radius + parts[at].height(worked.gauge), 0.5)
+    (worked.below.radius + parts[at].height(size), 0.5)
   } else {
     (worked.radius, 0.15)
   }
 
-  bulge =
-    (F64(peak) / F64(worked.gauge.width) - chain_drop - level).clamp(0.0, give * F64(chains - 1))
+  slack = give * F64(chains - 1) * stretch(:chain, size)
+  bulge = (size.in_widths(peak) - chain_drop - level).clamp(0.0, slack)
 
   // Each chain is drawn straight, which cuts inside its circle.
   cut = ((to.angle - from.angle) / F64(2 * chains)).cos()
@@ -325,10 +352,11 @@ fn begun_and_joined(plain: [Mark], slips: [Mark], lift: symbols.Lift) -> List<Ma
 }
 
 // Roughly how far a spot is from the ink of a mark.
-fn Mark.clearance(self, spot: Spot) -> F64 {
+fn Mark.clearance(self, spot: Spot, size: Gauge) -> F64 {
   half_breadth = match @symbol {
     :chain | :slip | :single | :double | :treble => 0.2
-    :cluster | :treble_cluster | :first_cluster | :first_treble_cluster | :picot => 0.5
+    :cluster | :treble_cluster | :first_cluster | :first_treble_cluster | :picot =>
+      0.5 * stretch(@symbol, size)
   }
 
   distances = List.filled_by(9, step => spot.distance(@at(F64(step) / 8.0)))
@@ -341,7 +369,13 @@ const digit_width = 0.6
 
 // The clearest spot for a number, a stitch width from `center`. It keeps away from the numbers at
 // `taken` first, and then from the marks. It never goes straight out, where the next round is.
-pub fn spot_for_number(digits: Size, center: Spot, marks: [Mark], taken: [Spot]) -> Spot {
+pub fn spot_for_number(
+  digits: Size,
+  center: Spot,
+  marks: [Mark],
+  taken: [Spot],
+  size: Gauge,
+) -> Spot {
   nearby = marks.filter(mark => mark.from.distance(center) < 3.0 + mark.from.distance(mark.to))
   spots = List.filled_by(17, at => {
     step = Spot { angle: center.angle + F64(60 + 15 * at).to_radians(), radius: 1.0 }
@@ -352,7 +386,8 @@ pub fn spot_for_number(digits: Size, center: Spot, marks: [Mark], taken: [Spot])
     spacing = taken.map(other => spot.distance(other)).min() else number_spacing
     reach = digit_width * F64(digits - 1) / 2.0
     ends = [-reach, reach].map(offset => Spot.on_page(spot.x() + offset, spot.y()))
-    room = nearby.flat_map(mark => ends.map(end => mark.clearance(end))).min() else F64.infinity()
+    room =
+      nearby.flat_map(mark => ends.map(end => mark.clearance(end, size))).min() else F64.infinity()
     (min(spacing, number_spacing), room)
   }) else panic("there are spots")
 }

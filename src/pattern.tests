@@ -5,6 +5,7 @@ import ./chart_reader
 import ./composer { Request }
 import ./crocheter { Worked }
 import ./gauge { Gauge, Unit }
+import ./hands { Hand, Sizes }
 import ./instructions
 import ./placement { Place }
 import ./reach
@@ -40,20 +41,21 @@ fn expect_keys(svg: Str, text: Str, used: Set<Text>) {
 }
 
 // A round's length and height, by the estimates that README.md gives.
-fn measure(places: [Text], size: Gauge) -> (F64, F64) {
-  (width, height) = (F64(size.width), F64(size.height))
+fn measure(places: [Text], size: Sizes) -> (F64, F64) {
   var length = 0.0, highest = 0.0
   for at, place in places {
     (across, up) = match place[..] {
       "picot" => (0.0, 0.0)
-      "sc" => (width, 0.4 * height)
-      "dc" | "cl" => (width, height)
-      "tr" | "tr-cl" => (width, 1.4 * height)
+      "sc" => (size.width, size.single)
+      "dc" => (size.width, size.height)
+      "tr" => (size.width, size.treble)
+      "cl" => (size.cluster, size.height)
+      "tr-cl" => (size.cluster, size.treble)
       else => {
-        chain = width
+        chain = size.chain
           * (place.trim_prefix("ch-").trim_suffix(" sp").to_float() else panic("it's a space"))
         is_arch = places[at - 1] == "sc" or places[(at + 1) % places.size] == "sc"
-        if is_arch { (0.8 * chain, 0.4 * height + 0.3 * chain) } else { (chain, 0.0) }
+        if is_arch { (0.8 * chain, size.single + 0.3 * chain) } else { (chain, 0.0) }
       }
     }
 
@@ -125,10 +127,10 @@ fn work_through(request: Request, unit: Unit = :cm) {
   expect chart_reader.hidden(svg, "ring") == []
   expect reach.steep_drops(text, request.gauge) == []
 
-  lines = text.lines()
-  var below = List<Text>(), done = 0, radius = F64(piece.ring_chains * request.gauge.width) / tau
+  (lines, sizes) = (text.lines(), hands.sizes(request.gauge))
+  var below = List<Text>(), done = 0, radius = F64(piece.ring_chains) * sizes.chain / tau
   var used = Set<Text>()
-  var charted: List<List<Place>> = [placement.expect_ring(chart_reader.signs(svg, "ring"))]
+  var charted: List<List<Place>> = [placement.expect_ring(chart_reader.signs(svg, "ring"), sizes)]
   for at, line in lines {
     sentence = line.strip_prefix("Rnd {done + 1}: ") else continue
     worked = crocheter.follow(sentence, below)
@@ -144,14 +146,13 @@ fn work_through(request: Request, unit: Unit = :cm) {
       .flat_map(start => meant.motif.groups.map(group => start + group.anchor))
     if done > 0 { expect worked.anchors == anchors }
 
-    (length, height) = measure(worked.places, request.gauge)
+    (length, height) = measure(worked.places, sizes)
     radius += height
     expect (length / (tau * radius) - 1.0).abs() <= F64(request.tolerance) / 100.0 + rounding
     expect_sizes(lines[at + 2], "Length: #, on a circle of #.", [length, tau * radius], unit)
 
-    width = F64(request.gauge.width)
-    (inner, outer) = ((radius - height) / width, radius / width)
-    charted.push(placement.expect_round(signs, worked, charted[done], inner, outer))
+    (inner, outer) = ((radius - height) / sizes.width, radius / sizes.width)
+    charted.push(placement.expect_round(signs, worked, charted[done], inner, outer, sizes))
     placement.expect_legible(svg, done + 1, signs)
     below = worked.places
     done += 1
@@ -210,6 +211,18 @@ test "any tolerance, in squat or lanky stitches, gives a sound pattern or none" 
   set_time_limit(120s)
   size = Gauge { width: 2_000, height }
   request = Request { diameter: height * across, gauge: size, tolerance, seed }
+  work_through(request) catch composer.NothingFits {} {}
+}
+
+test "so does any hand that she can measure" (
+  hand: Hand,
+  across: FewAcross,
+  tolerance: Tolerance,
+  seed: Int,
+) {
+  set_time_limit(120s)
+  size = hand.gauge()
+  request = Request { diameter: size.height * across, gauge: size, tolerance, seed }
   work_through(request) catch composer.NothingFits {} {}
 }
 

@@ -2,6 +2,7 @@
 import math { tau }
 import ./chart_reader { Point, Sign, origin }
 import ./crocheter { Worked }
+import ./hands { Sizes }
 
 // A stitch's width on the chart, and how far rounding the chart's numbers can move a point.
 const width = 10.0
@@ -35,13 +36,12 @@ fn expect_linked(chains: [Sign]) {
 }
 
 // Returns the ring's one place.
-pub fn expect_ring(signs: [Sign]) -> List<Place> {
+pub fn expect_ring(signs: [Sign], size: Sizes) -> List<Place> {
   chains = signs.filter(sign => sign.name == "ch")
   expect_linked(signs + [signs[0]])
   expect_once_around(chains.map(chain => chain.foot))
-  expect chains.all(
-    chain => (chain.foot.distance(origin) - F64(chains.size) * width / tau).abs() < blur
-  )
+  radius = F64(chains.size) * width * size.chain / size.width / tau
+  expect chains.all(chain => (chain.foot.distance(origin) - radius).abs() < blur)
   [Place { name: "ring", points: signs.map(sign => sign.foot) }]
 }
 
@@ -79,16 +79,19 @@ fn expect_on_anchor(foot: Point, below: [Place], anchor: Int) {
 }
 
 // Spaces hang between the stitches beside them, and a picot sits on the stitch before it.
-fn expect_attached(names: [Text], drawn: [List<Sign>]) {
+fn expect_attached(names: [Text], drawn: [List<Sign>], size: Sizes) {
+  widths =
+    names.map(name => if name.ends_with("cl") { width * size.cluster / size.width } else { width })
   tops = drawn.map(signs => signs[signs.size - 1].top)
   for at, name in names {
     if name == "picot" {
       expect drawn[at][0].foot.distance(tops[at - 1]) < blur
       expect tops[at].distance(origin) > tops[at - 1].distance(origin)
     } else if name.ends_with("sp") {
-      before = tops[if names[at - 1] == "picot" { at - 2 } else { at - 1 }]
-      expect drawn[at][0].foot.distance(before) < 0.6 * width
-      expect tops[at].distance(tops[(at + 1) % tops.size]) < 0.6 * width
+      before = if names[at - 1] == "picot" { at - 2 } else { at - 1 }
+      after = (at + 1) % tops.size
+      expect drawn[at][0].foot.distance(tops[before]) < 0.6 * widths[before]
+      expect tops[at].distance(tops[after]) < 0.6 * widths[after]
     }
   }
 }
@@ -108,6 +111,7 @@ pub fn expect_round(
   below: [Place],
   inner: F64,
   outer: F64,
+  size: Sizes,
 ) -> List<Place> {
   drawn = by_place(signs, worked)
   var places = List<Place>(), tall_tops = List<Point>()
@@ -126,7 +130,7 @@ pub fn expect_round(
   }
 
   if not tall_tops.is_empty() { expect_once_around(tall_tops) }
-  expect_attached(worked.places, drawn)
+  expect_attached(worked.places, drawn, size)
   expect_slips(signs, below, places[0])
   places
 }
