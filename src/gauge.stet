@@ -23,17 +23,18 @@ pub fn Unit.show(self, microns: Int) -> Text {
   "{rounded.text().without_trailing_zeros()} {@suffix()}"
 }
 
+// Writes a size as an option takes it. Five places tell every micrometer apart, even in inches.
+pub fn Unit.show_exactly(self, microns: Int) -> Text {
+  amount = Amount.from_ratio(microns, @microns, :half_even) else panic("a length fits")
+  rounded = amount.round(5, :half_up) else panic("a length fits")
+  "{rounded.text().without_trailing_zeros()}{@suffix()}"
+}
+
 // A measurement keeps its unit, so that the pattern can answer in the same one.
 pub data Length { microns: Measured, unit: Unit }
 
 pub Length is Shown {
-  fn text(self) -> Text {
-    amount = Amount.from_ratio(@microns, @unit.microns, :half_even) else panic("a length fits")
-
-    // Five places are enough to tell every micrometer apart, even in inches.
-    rounded = amount.round(5, :half_up) else panic("a length fits")
-    "{rounded.text().without_trailing_zeros()}{@unit.suffix()}"
-  }
+  fn text(self) -> Text { @unit.show_exactly(@microns) }
 }
 
 pub Length is FromText {
@@ -59,7 +60,7 @@ fn read_divided(text: Str, count: Count) -> Length? {
 pub data StitchSize { microns: Measured, unit: Unit }
 
 pub StitchSize is Shown {
-  fn text(self) -> Text { "{Length { microns: @microns, unit: @unit }}" }
+  fn text(self) -> Text { @unit.show_exactly(@microns) }
 }
 
 pub StitchSize is FromText {

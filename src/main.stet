@@ -12,11 +12,15 @@ import ./round { Tolerance }
 // Give each length a unit, as in 2.5mm, 30cm or 12in.
 // A stitch's size may be a length over a count, as in 5.1cm/30 for 30 stitches in 5.1cm.
 data Options {
-  diameter: Length,          // how wide the doily should be, up to 1500 stitch widths
-  width: StitchSize,         // the width of one of your double crochets (US terms)
-  height: StitchSize,        // the height of one, which is more than its width
-  chart: cli.File,           // where to save the chart, as SVG
-  seed: Int?,                // which design to make; a new one each time if you leave this out
+  diameter: Length,  // how wide the doily should be, up to 1500 stitch widths and 1500 chains
+  width: StitchSize,  // the width of one of your double crochets (US terms)
+  height: StitchSize,  // the height of one, which is more than its width
+  chain: StitchSize?,  // the length of a chain; --width by default
+  cluster_width: StitchSize?,  // the width of a cluster; --width by default
+  sc_height: StitchSize?,  // the height of a single crochet; 0.4 of --height by default
+  tr_height: StitchSize?,  // the height of a treble; 1.4 of --height by default
+  chart: cli.File,  // where to save the chart, as SVG
+  seed: Int?,  // which design to make; a new one each time if you leave this out
   tolerance: Tolerance = 5,  // how far a round's length may be from its circle's
 }
 
@@ -24,6 +28,10 @@ Options is cli.Cli {
   diameter as "--diameter LENGTH",
   width as "--width LENGTH",
   height as "--height LENGTH",
+  chain as "--chain LENGTH",
+  cluster_width as "--cluster-width LENGTH",
+  sc_height as "--sc-height LENGTH",
+  tr_height as "--tr-height LENGTH",
   tolerance as "--tolerance PERCENT"
 }
 
@@ -34,32 +42,93 @@ fn is_being_printed_to(path: Path) -> Bool {
   io.stat(path)?.kind == :file and io.is_same_file(path, standard_output())
 }
 
-// A wider doily, in stitch widths, can take minutes and gigabytes.
+// A wider doily, in stitch widths or chains, can take minutes and gigabytes.
 const max_stitches_across = 1_500
 
-// Why these measurements must be a slip, if they are.
+// Why these measurements must be a slip, if they are. It gives only the first reason.
 fn refusal(options: Options) -> LogLine? {
   if options.height.microns <= options.width.microns {
     return "doily: --height must be more than --width, since a double crochet is taller than it's wide; they may be swapped"
   }
 
-  limit = max_stitches_across * options.width.microns
-  if options.diameter.microns > limit {
-    largest = Length { ..options.diameter, microns: Measured(limit) }
-    return "doily: --diameter can be at most {max_stitches_across} stitch widths, which is {largest} in your stitches; check its unit"
+  width_refusal("--chain", options.chain, options.width.microns)
+    else width_refusal("--cluster-width", options.cluster_width, options.width.microns)
+    else sc_refusal(options.sc_height, options.height.microns)
+    else tr_refusal(options.tr_height, options.height.microns)
+    else diameter_refusal(options.diameter, options.gauge())
+}
+
+fn width_refusal(option: Str, given: StitchSize?, width: Measured) -> LogLine? {
+  StitchSize { microns, unit } = try given
+  (least, most) = (width.ceil_div(2), 2 * width)
+  if least <= microns <= most { return none }
+  "doily: {option} must be from half of --width ({unit.show_exactly(least)}) to twice it ({unit.show_exactly(most)})"
+}
+
+fn sc_refusal(given: StitchSize?, height: Measured) -> LogLine? {
+  StitchSize { microns, unit } = try given
+  least = height.ceil_div(5)
+  if least <= microns < height { return none }
+  "doily: --sc-height must be at least a fifth of --height ({unit.show_exactly(least)}), and less than it ({unit.show_exactly(height)})"
+}
+
+fn tr_refusal(given: StitchSize?, height: Measured) -> LogLine? {
+  StitchSize { microns, unit } = try given
+  if height < microns <= 2 * height { return none }
+  "doily: --tr-height must be more than --height ({unit.show_exactly(height)}), and at most twice it ({unit.show_exactly(2 * height)})"
+}
+
+fn diameter_refusal(diameter: Length, size: Gauge) -> LogLine? {
+  limit = max_stitches_across * min(size.width, size.chain_length())
+  if diameter.microns <= limit { return none }
+  counted: LogLine = if size.chain_length() < size.width { "chains" } else { "stitch widths" }
+  "doily: --diameter can be at most {max_stitches_across} {counted}, which is {diameter.unit.show_exactly(limit)} in your stitches; check its unit"
+}
+
+fn Options.gauge(self) -> Gauge {
+  Gauge {
+    width: @width.microns,
+    height: @height.microns,
+    chain: @chain?.microns,
+    cluster_width: @cluster_width?.microns,
+    sc_height: @sc_height?.microns,
+    tr_height: @tr_height?.microns,
+  }
+}
+
+// It has every measurement that she gave, so that she can make the pattern again.
+fn Options.title(self, seed: Int) -> Text {
+  var title = "Doily no. {seed}: {@diameter}, in stitches of {@width} by {@height}"
+  for (stitch, given) in [
+    ("ch", @chain),
+    ("cl", @cluster_width),
+    ("sc", @sc_height),
+    ("tr", @tr_height),
+  ] {
+    if given is some(size) { title.add(", {stitch} {size}") }
   }
 
-  none
+  title
 }
 
 spec fn is_believable(options: Options) -> Bool {
-  options.width.microns < options.height.microns
-    and options.diameter.microns <= 1500 * options.width.microns
+  (width, height) = (options.width.microns, options.height.microns)
+  width < height
+    and (if options.chain is some(size) { width <= 2 * size.microns <= 4 * width })
+    and (if options.cluster_width is some(size) { width <= 2 * size.microns <= 4 * width })
+    and (if options.sc_height is some(size) { height <= 5 * size.microns < 5 * height })
+    and (if options.tr_height is some(size) { height < size.microns <= 2 * height })
+    and options.diameter.microns <= 1500 * width
+    and (if options.chain is some(size) { options.diameter.microns <= 1500 * size.microns })
 }
 
 spec fn is_as_asked(piece: Doily, options: Options) -> Bool {
   piece.gauge.width == options.width.microns
     and piece.gauge.height == options.height.microns
+    and piece.gauge.chain == options.chain?.microns
+    and piece.gauge.cluster_width == options.cluster_width?.microns
+    and piece.gauge.sc_height == options.sc_height?.microns
+    and piece.gauge.tr_height == options.tr_height?.microns
     and piece.tolerance == options.tolerance
     and (2 * piece.radius() - options.diameter.microns).abs() <= options.height.microns
 }
@@ -128,7 +197,7 @@ fn main() -> u8 {
 
   request = Request {
     diameter: options.diameter.microns,
-    gauge: Gauge { width: options.width.microns, height: options.height.microns },
+    gauge: options.gauge(),
     tolerance: options.tolerance,
     seed: options.seed else Random.below(1_000_000),
   }
@@ -140,7 +209,7 @@ fn main() -> u8 {
     )
   }
 
-  title = "Doily no. {request.seed}: {options.diameter}, in stitches of {options.width} by {options.height}"
+  title = options.title(request.seed)
   io.save(options.chart.path(), chart.svg(piece, title)) catch e {
     return io.report(3, "doily: couldn't save the chart: {e}")
   }

@@ -181,6 +181,122 @@ test "the largest diameter that's named is in her unit, and is accepted" (width:
   })
 }
 
+const her_hand = "--tr-height 7.5mm --sc-height 2.5mm --cluster-width 2.6mm --chain 1.7mm"
+
+test "the title adds just the sizes that she gave, for one stitch and in her units" with scenarios {
+  (arguments, title) = each(
+    (
+      "--diameter 30cm {thread} {her_hand} --seed 1",
+      "Doily no. 1: 30cm, in stitches of 2mm by 5mm, ch 1.7mm, cl 2.6mm, sc 2.5mm, tr 7.5mm",
+    ),
+    (
+      "--diameter 8in --width 1in/12 --height 5cm/10 --chain 5.1cm/30 --seed 7",
+      "Doily no. 7: 8in, in stitches of 0.08335in by 0.5cm, ch 0.17cm",
+    ),
+    (
+      "--diameter 15cm {thread} --tr-height 7mm --cluster-width 1in/10 --seed 2",
+      "Doily no. 2: 15cm, in stitches of 2mm by 5mm, cl 0.1in, tr 7mm",
+    ),
+  )
+  with_tool(() => {
+    run = run_command("{arguments} --chart a.svg")
+    expect run.exit_code == 0 and run.stdout.lines()[0] == title
+    expect read_file("a.svg") is some(picture) and picture.count(">{title}<") == 2
+  })
+}
+
+test "a title's number and measurements make that pattern again" with scenarios {
+  swatches = "--width 1in/12 --height 2in/11 --chain 2in/27 --cluster-width 5cm/19 --sc-height 1in/13 --tr-height 47mm/7"
+  with_tool(() => {
+    first = run_command("--diameter 6in {swatches} --chart a.svg")
+    var again = first.stdout.lines()[0].replace("Doily no.", "--seed").replace(":", " --diameter")
+    for (words, option) in [
+      (", in stitches of", "width"),
+      (" by", "height"),
+      (", ch", "chain"),
+      (", cl", "cluster-width"),
+      (", sc", "sc-height"),
+      (", tr", "tr-height"),
+    ] {
+      again = again.replace(words, " --{option}")
+    }
+
+    expect first.exit_code == 0 and run_command("{again} --chart b.svg") == first
+    expect read_file("a.svg") == read_file("b.svg")
+  })
+}
+
+test "a size that's out of proportion is refused, with its limits" with scenarios {
+  (option, sizes, limits) = each(
+    ("--chain", ["0.999mm", "4.001mm"], "from half of --width (1mm) to twice it (4mm)"),
+    ("--cluster-width", ["9.99mm/10", "4.001mm"], "from half of --width (1mm) to twice it (4mm)"),
+    (
+      "--sc-height",
+      ["0.999mm", "5mm"],
+      "at least a fifth of --height (1mm), and less than it (5mm)",
+    ),
+    ("--tr-height", ["5mm", "10.001mm"], "more than --height (5mm), and at most twice it (10mm)"),
+  )
+  with_tool(() => {
+    expect reason_for("--diameter 20cm {thread} {option} {each(sizes)}")
+      == "doily: {option} must be {limits}\n"
+  })
+}
+
+test "a limit is exact, even between two micrometers or outside a length's range" with scenarios {
+  (measurements, limit) = each(
+    ("--width 2.001mm --height 5mm --chain 1mm", "(1.001mm)"),
+    ("--width 2mm --height 5.001mm --sc-height 1mm", "(1.001mm)"),
+    ("--width 0.1mm --height 5mm --chain 1mm", "(0.05mm)"),
+    ("--width 2mm --height 10000cm --tr-height 1cm", "(20000cm)"),
+  )
+  with_tool(() => {
+    expect reason_for("--diameter 10cm {measurements}").contains(limit)
+  })
+}
+
+test "each size can be at its limit" with scenarios {
+  measurements = each(
+    "--diameter 1mm {thread} --chain 1mm --cluster-width 4mm --sc-height 1mm --tr-height 10mm",
+    "--diameter 1mm {thread} --chain 4mm --cluster-width 1mm --sc-height 4.999mm --tr-height 5.001mm",
+    "--diameter 240cm --width 2mm --height 400cm --chain 1.6mm",
+  )
+  with_tool(() => {
+    run = run_command("{measurements} --seed 1 --chart a.svg")
+    expect run.exit_code == 1 and run.stdout == "" and run.stderr.contains("found no flat doily")
+  })
+}
+
+test "only the first of several slips is reported" with scenarios {
+  (measurements, start) = each(
+    ("--diameter 20cm --width 5mm --height 2mm --tr-height 1mm/11", "--tr-height must be a length"),
+    (
+      "--diameter 20cm --width 1in/12 --height 2.117mm --chain 17mm",
+      "--height must be more than --width",
+    ),
+    ("--diameter 20cm {thread} --cluster-width 4.001mm --chain 0.999mm", "--chain"),
+    ("--diameter 20cm {thread} --sc-height 6mm --cluster-width 4.001mm", "--cluster-width"),
+    ("--diameter 20cm {thread} --tr-height 4mm --sc-height 5cm/10", "--sc-height"),
+    ("--diameter 1000cm {thread} --tr-height 10.001mm", "--tr-height"),
+  )
+  with_tool(() => {
+    reason = reason_for("{measurements} --seed 1")
+    expect reason.starts_with("doily: {start}") and reason.count("doily:") == 1
+  })
+}
+
+test "the diameter is at most 1500 chains or stitch widths, whichever is less" with scenarios {
+  (measurements, largest) = each(
+    ("--diameter 241cm --width 2cm/10 --height 5mm --chain 4.8cm/30", "chains, which is 240cm"),
+    ("--diameter 2400.001mm {thread} --chain 1.6mm", "chains, which is 2400mm"),
+    ("--diameter 400cm {thread} --chain 1.6mm", "chains, which is 240cm"),
+    ("--diameter 301cm {thread} --chain 2.5mm", "stitch widths, which is 300cm"),
+  )
+  with_tool(() => {
+    expect reason_for("{measurements} --seed 1").contains(" 1500 {largest} ")
+  })
+}
+
 test "there are no instructions without a chart" with scenarios {
   with_tool(() => {
     run = run_command("--diameter 8cm {thread} --seed 1 --chart missing/a.svg")
