@@ -108,7 +108,10 @@ pub fn Gauge.height_of(self, stitch: Stitch) -> Int {
   }
 }
 
-// Whether every size is just what would be estimated from the double crochet.
+// Whether she measured anything but the double crochet.
+pub fn Gauge.is_detailed(self) -> Bool { self != Gauge { width: @width, height: @height } }
+
+// Whether every size, measured or not, is just what would be estimated from the double crochet.
 pub fn Gauge.is_as_estimated(self) -> Bool {
   plain = Gauge { width: @width, height: @height }
   @chain_length() == plain.chain_length()

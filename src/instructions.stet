@@ -1,6 +1,6 @@
 // The written pattern.
 import ./doily { Doily }
-import ./gauge { Stitch, Unit }
+import ./gauge { Gauge, Stitch, Unit }
 import ./motif { Part }
 import ./round { Round }
 import ./script { Move, Run, Script, runs }
@@ -11,7 +11,7 @@ pub fn write(piece: Doily, title: Str, unit: Unit) -> Text {
     {title}
 
     Size: about {unit.show(piece.diameter())} across, in {piece.rounds.size} rounds.
-    Gauge: 10 dc or 10 ch are {unit.show(10 * piece.gauge.width)} long, and 10 rows of dc are {unit.show(10 * piece.gauge.height)} high.
+    Gauge: {swatches(piece.gauge, unit)}
     Flatness: each round's estimated length is within {piece.tolerance}% of its circle.
 
     Stitches (US terms)
@@ -39,6 +39,18 @@ pub fn write(piece: Doily, title: Str, unit: Unit) -> Text {
 
   text
     + "\nFasten off and weave in the ends. Dampen the doily, and pin it out by its picots to dry.\n"
+}
+
+fn swatches(size: Gauge, unit: Unit) -> Text {
+  (width, height) = (unit.show(10 * size.width), unit.show(10 * size.height))
+  if not size.is_detailed() {
+    return "10 dc or 10 ch are {width} long, and 10 rows of dc are {height} high."
+  }
+
+  (ch, cl) = (unit.show(10 * size.chain_length()), unit.show(10 * size.width_of(:cluster)))
+  (sc, tr) = (unit.show(10 * size.height_of(:single)), unit.show(10 * size.height_of(:treble)))
+  "10 dc are {width} long, 10 ch {ch}, and 10 cl {cl}. "
+    + "10 rows of dc are {height} high, of sc {sc}, and of tr {tr}."
 }
 
 table method(symbol: Symbol) -> Str {

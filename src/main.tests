@@ -205,6 +205,38 @@ test "the title adds just the sizes that she gave, for one stitch and in her uni
   })
 }
 
+test "if she gave any of the four, the gauge has every size" with scenarios {
+  (arguments, line) = each(
+    (
+      "--diameter 30cm {thread} {her_hand} --seed 1",
+      "Gauge: 10 dc are 2 cm long, 10 ch 1.7 cm, and 10 cl 2.6 cm. 10 rows of dc are 5 cm high, of sc 2.5 cm, and of tr 7.5 cm.",
+    ),
+    (
+      "--diameter 8in --width 1in/12 --height 5cm/10 --chain 5.1cm/30 --seed 7",
+      "Gauge: 10 dc are 0.83 in long, 10 ch 0.67 in, and 10 cl 0.83 in. 10 rows of dc are 1.97 in high, of sc 0.79 in, and of tr 2.76 in.",
+    ),
+    (
+      "--diameter 15cm {thread} --sc-height 2mm --seed 1",
+      "Gauge: 10 dc are 2 cm long, 10 ch 2 cm, and 10 cl 2 cm. 10 rows of dc are 5 cm high, of sc 2 cm, and of tr 7 cm.",
+    ),
+  )
+  with_tool(() => {
+    expect run_command("{arguments} --chart a.svg").stdout.lines()[3] == line
+  })
+}
+
+test "values equal to the estimates give the same rounds" with scenarios {
+  plain = "--diameter 20cm --width 2.001mm --height 5.003mm --seed {each(1..=3)}"
+  estimates = "--chain 2.001mm --cluster-width 2.001mm --sc-height 2.001mm --tr-height 7.004mm"
+  with_tool(() => {
+    first = run_command("{plain} --chart a.svg")
+    second = run_command("{plain} {estimates} --chart b.svg")
+    expect first.exit_code == 0 and first.stdout.lines()[4..] == second.stdout.lines()[4..]
+    expect (read_file("a.svg"), read_file("b.svg")) is (some(one), some(other))
+      and one.cut_text("<g ").1 == other.cut_text("<g ").1
+  })
+}
+
 test "a title's number and measurements make that pattern again" with scenarios {
   swatches = "--width 1in/12 --height 2in/11 --chain 2in/27 --cluster-width 5cm/19 --sc-height 1in/13 --tr-height 47mm/7"
   with_tool(() => {

@@ -106,14 +106,28 @@ fn expect_sizes(line: Str, wording: Str, microns: [F64], unit: Unit) {
   }
 }
 
+fn expect_gauge(line: Str, given: Gauge, unit: Unit) {
+  size = hands.sizes(given)
+  if [given.chain, given.cluster_width, given.sc_height, given.tr_height].all(
+    each => each is none
+  ) {
+    wording = "Gauge: 10 dc or 10 ch are # long, and 10 rows of dc are # high."
+    expect_sizes(line, wording, [10.0 * size.width, 10.0 * size.height], unit)
+  } else {
+    expect_sizes(
+      line,
+      "Gauge: 10 dc are # long, 10 ch #, and 10 cl #. 10 rows of dc are # high, of sc #, and of tr #.",
+      [size.width, size.chain, size.cluster, size.height, size.single, size.treble].map(
+        one => 10.0 * one
+      ),
+      unit,
+    )
+  }
+}
+
 fn expect_heading(lines: [Str], request: Request, radius: F64, rounds: Int, unit: Unit) {
   expect_sizes(lines[2], "Size: about # across, in {rounds} rounds.", [2.0 * radius], unit)
-  expect_sizes(
-    lines[3],
-    "Gauge: 10 dc or 10 ch are # long, and 10 rows of dc are # high.",
-    [F64(10 * request.gauge.width), F64(10 * request.gauge.height)],
-    unit,
-  )
+  expect_gauge(lines[3], request.gauge, unit)
   expect lines[4]
     == "Flatness: each round's estimated length is within {request.tolerance}% of its circle."
 }
