@@ -92,3 +92,14 @@ test "the ring and each symbol are to scale in her own sizes" {
     // A chain hangs just under its height.
     and is_about(peak + 1.2, rim + single + 6 * chain * 3 / 10)
 }
+
+test "a title with her sizes fits the page, and is no smaller than it has to be" {
+  title = each(
+    "Doily no. 1: 9cm, in stitches of 2mm by 5mm, ch 2mm",
+    "Doily no. 1: 30cm, in stitches of 2mm by 5mm, ch 1.7mm, cl 2.6mm, sc 2.5mm, tr 7.5mm",
+    "Doily no. -9223372036854775808: 99999.999mm, in stitches of 2000.001mm by 5000.001mm, ch 1700.001mm, cl 2600.001mm, sc 2500.001mm, tr 10000.001mm",
+  )
+  expect 0.6
+    < chart_reader.title_share(svg(cluster_center(Gauge { ..thread, chain: 2_000 }), title))
+    < 0.96
+}

@@ -236,6 +236,22 @@ pub fn on_numbers(svg: Str, id: Str) -> List<Sign> {
   met_by_labels(signs(svg, id), group(svg, "numbers"))
 }
 
+// At least a character's width in DejaVu Serif, which is wider than Georgia or Times, in ems.
+table advance(character: u8) -> F64 {
+  ' ' or ',' or '.' or ':' or 'i' or 'l' => 0.34
+  'r' or 't'                             => 0.48
+  'D' or 'm'                             => 0.95
+  else                                   => 0.65
+}
+
+// How much of the page's width the title takes up. It's centered on the page.
+pub fn title_share(svg: Str) -> F64 {
+  width = numbers(between(svg, `viewBox="`, `"`))[2]
+  (tag, some(title)) = between(svg, "<text", "</text>").cut('>') else panic("expected a title")
+  expect number_in(tag, "x") == width / 2.0 and tag.contains(`text-anchor="middle"`)
+  number_in(tag, "font-size") * title.bytes.sum(advance) / width
+}
+
 // The radius of the largest circle that's clear of the title, the key and the sides of the page.
 pub fn room(svg: Str) -> F64 {
   [_, _, width, height] = numbers(between(svg, `viewBox="`, `"`)) else panic("expected a page")
