@@ -24,8 +24,10 @@ None.
 - A doily has a chain ring, a center round and a scalloped edging at least. Only the edging has picots.
 - The whole design repeats at least five times, and is the same in a mirror, so a left-handed crocheter can use the same instructions.
 - A round of the right length is still passed over if a fan is too wide for its stitches, a figure leans far from its anchor, or a space is overcrowded.
+- If any of my sizes differs from its estimate, a doily may also have rounds of arches between runs of two or three sc. Such a run only goes in a space that has a chain for each.
 - The work is never turned or cut. Each round is joined with a slip stitch, and the next slips along to its first anchor.
 - A round's printed count takes its beginning chain or cluster as the stitch that it stands for. The chart draws it as it's worked.
 - On the chart, a stitch's foot is nearer to what it's worked into than to any other place in the round before. Posts are lengthened or shortened to get there, so it's their slashes that tell a dc from a tr.
+- The chart's ring, chains, clusters and heights are to scale. An sc is a small cross if every size equals its estimate, and otherwise stands as high as it is. Picots, slip stitches and the key are always one size.
 - A round's number goes where there's most room beside its beginning. It's pale and lies under the symbols, so that it never hides one.
 - The chart replaces any file of its name, unless the instructions are being printed to that file, which counts as a wrong option. If no doily is found nothing is written, and if the chart can't be saved no instructions are printed.

@@ -15,6 +15,7 @@ pub table Band | appeal: F64 {
   fans         | 1.0
   lattice      | 0.5
   net          | 0.3
+  loops        | 0.2
 }
 
 fn pick<T: Copy>(edit rng: Rng, choices: [T]) -> T { choices[rng.below(choices.size)] }
@@ -53,6 +54,7 @@ pub fn Band.recipes(self, edit rng: Rng) -> List<Recipe> {
     }
     :lattice => [:each(shell(pick(edit rng, [tall, cluster]), 1, any_eye(edit rng, 4)))]
     :net => [pick(edit rng, [arches(), arches(), :each(fan(cluster, 1)), :each(fan(tall, 3))])]
+    :loops => [:each(fan(:single, rng.between(2, 3)))]
   }
 }
 

@@ -81,7 +81,7 @@ fn grow(edit piece: Doily, diameter: Int, history: [Stage], edit rng: Rng) -> St
     return none
   }
 
-  var weights = Band.all.map(band => weight(band, history))
+  var weights = Band.all.map(band => weight(band, history, piece.gauge))
   while rng.weighted(weights) is some(chosen) {
     weights[chosen] = 0.0
     band = Band.all[chosen]
@@ -96,7 +96,11 @@ fn grow(edit piece: Doily, diameter: Int, history: [Stage], edit rng: Rng) -> St
 }
 
 // A band that was used lately goes to the back of the queue.
-fn weight(band: Band, history: [Stage]) -> F64 {
+fn weight(band: Band, history: [Stage], size: Gauge) -> F64 {
+  // Her own sizes can leave circles that no other band fits. The estimates need no loops, and their
+  // seeds have to go on giving the same doilies.
+  if band is :loops and size.is_as_estimated() { return 0.0 }
+
   band.appeal * 0.03.powi(history.last_items(4).count(stage => stage.band == band))
 }
 

@@ -1,5 +1,6 @@
 import ./layout
 import ./motif { Group }
+import ./vocabulary { fan }
 
 const thread = Gauge { width: 2_000, height: 5_000 }
 
@@ -60,8 +61,42 @@ test "every kind of band and edging turns up in a finished doily" {
     )
   }
 
-  expect seen == Set.of(Band.all)
+  expect seen == Set.of(Band.all.filter(band => band != :loops))
   expect edgings.keys().sorted() == ["fan", "picot fan", "trefoil"]
+}
+
+// Without loops, hardly any round fits when the openings below are 3.6 to 3.8 stitch widths apart.
+const awkward = Gauge {
+  width: 1_300,
+  height: 2_000,
+  cluster_width: 1_716,
+  sc_height: 1_100,
+  tr_height: 2_400,
+}
+
+test "loops turn up in her own sizes, and carry a doily past circles that nothing else fits" {
+  set_time_limit(120s)
+  piece = compose(request_for(600_000, each(1..=3), awkward))
+  expect has_rounds(piece, [:each(fan(:single, 2))])
+}
+
+test "there's a doily from 15 cm to 60 cm for each extreme of an ordinary hand" {
+  set_time_limit(120s)
+  (diameter, stitch) = each(
+    (150_000, Gauge { width: 5_000, height: 9_000 }),
+    (370_000, Gauge { width: 1_300, height: 4_100 }),
+    (600_000, thread),
+  )
+  hand = Gauge {
+    ..stitch,
+    chain: Measured(stitch.width * each(75, 125) / 100),
+    cluster_width: Measured(stitch.width * each(100, 150) / 100),
+    sc_height: Measured(stitch.height * each(30, 55) / 100),
+    tr_height: Measured(stitch.height * each(120, 160) / 100),
+  }
+
+  piece = compose(request_for(diameter, 1, hand))
+  expect (piece.diameter() - diameter).abs() <= hand.height
 }
 
 test "a seed repeats its doily, and another seed gives another" {

@@ -7,8 +7,8 @@ import ./round { Round }
 // The numbers of chains to try in a gap. With 0, the figures touch.
 pub data Gap { fewest: Int, most: Int }
 
-// A motif whose groups have no links yet, and the chains to try in two kinds of gap.
-pub data Draft { motif: Motif, bars: Gap, slopes: Gap }
+// A motif whose groups have no links yet, and the chains to try in each kind of gap.
+pub data Draft { motif: Motif, bars: Gap, slopes: Gap, arches: Gap }
 
 // Every gap of one kind gets the same chain, which keeps a round symmetrical and easy to remember.
 type GapKind =
@@ -33,7 +33,7 @@ fn Draft.gap(self, kind: GapKind) -> Gap {
   match kind {
     :bar => @bars
     :slope => @slopes
-    :arch => Gap { fewest: 3, most: 7 }
+    :arch => @arches
   }
 }
 

@@ -1,6 +1,7 @@
 import ./gauge { Gauge }
 
 const slopes = Gap { fewest: 0, most: 7 }
+const arches = Gap { fewest: 3, most: 7 }
 
 fn clusters_in_ring(height: Int, most: Int = 5) -> Part? {
   piece = Doily(Gauge { width: 2_000, height }, 5, 8)
@@ -9,6 +10,7 @@ fn clusters_in_ring(height: Int, most: Int = 5) -> Part? {
     motif: clusters,
     bars: Gap { fewest: 1, most },
     slopes,
+    arches,
   })).groups[0].link
 }
 
@@ -25,8 +27,13 @@ test "there's no fit if the right chain isn't allowed, or isn't a whole number" 
 test "gaps of one kind get the same chain" {
   figures = [Part.stitch(:double), Part.stitch(:single), Part.stitch(:single)]
   groups = List.filled_by(3, anchor => Group { anchor, figure: [figures[anchor]] })
-  motifs =
-    linkings(Draft { motif: Motif { span: 3, groups }, bars: Gap { fewest: 1, most: 5 }, slopes })
+  motifs = linkings(Draft {
+    motif: Motif { span: 3, groups },
+    bars: Gap { fewest: 1, most: 5 },
+    slopes,
+    arches,
+  })
+
   expect motifs.size == 8 * 5
   expect motifs.all(linked => linked.groups[0].link == linked.groups[2].link)
 }

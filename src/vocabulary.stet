@@ -65,12 +65,19 @@ pub fn Recipe.drafts(self, edge: Edge, gauge: Gauge) -> List<Draft> {
 
   motifs
     .filter(each => has_room(each, edge))
-    .map(each => Draft { motif: each, bars: @bars(), slopes: @slopes() })
+    .map(each => Draft { motif: each, bars: @bars(), slopes: @slopes(), arches: @arches() })
 }
 
 // Scallops only stand out if they're close together.
 fn Recipe.slopes(self) -> Gap {
   if self is :scallops(_) { Gap { fewest: 0, most: 2 } } else { Gap { fewest: 1, most: 5 } }
+}
+
+// A short arch between runs of single crochet gives lengths that fall between those of other
+// rounds.
+fn Recipe.arches(self) -> Gap {
+  is_run = self is :each(figure) and figure.count(part => part is :stitch(:single)) > 1
+  Gap { fewest: if is_run { 2 } else { 3 }, most: 7 }
 }
 
 fn Recipe.bars(self) -> Gap {
@@ -211,5 +218,11 @@ fn room(part: Part) -> Int {
 }
 
 fn has_room(proposed: Motif, edge: Edge) -> Bool {
-  proposed.groups.all(group => group.figure.sum(posts) <= room(edge.part_at(group.anchor)))
+  proposed.groups.all(group => {
+    under = edge.part_at(group.anchor)
+
+    // Single crochets are too short to fan out, so several need a chain each to stand on.
+    singles = group.figure.count(part => part is :stitch(:single))
+    group.figure.sum(posts) <= room(under) and singles <= max(under.chains(), 1)
+  })
 }

@@ -52,4 +52,10 @@ test "or into a stitch" {
   expect anchors(:each(fan(:double, 8)), [dc]) == []
 }
 
+test "a run of single crochet needs a chain for each" {
+  run = Recipe.each(fan(:single, 3))
+  expect anchors(run, [dc, :chain(3)]) == ["2: [1]"]
+  expect anchors(run, [dc, :chain(2)]) == [] and anchors(run, [dc]) == []
+}
+
 test "a picot follows the middle stitch" { expect tipped(fan(:double, 3)) == [dc, dc, :picot, dc] }
