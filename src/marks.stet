@@ -111,9 +111,11 @@ fn stance(placed: Placed, size: Gauge) -> F64 {
 
 // How far a foot may be from the middle of its anchor, as an angle. Any farther, and it would seem
 // to be worked into the stitch beside that.
-fn leeway(placed: Placed) -> F64 {
+fn leeway(placed: Placed, size: Gauge) -> F64 {
+  // This is in chains. Short chains or narrow clusters bring that stitch nearer.
+  margin = 0.3 / min(1.0, min(stretch(:chain, size), stretch(:cluster, size)))
   match placed.under {
-    :chain(chains) | :arch(chains) => placed.breadth * (0.5 - 0.3 / F64(chains))
+    :chain(chains) | :arch(chains) => placed.breadth * max(0.5 - margin / F64(chains), 0.0)
     :stitch(_) | :picot => 0.0
   }
 }
@@ -130,17 +132,17 @@ fn stand(worked: Round, placed: Placed, at: Int, crest: F64) -> (Spot, Spot)? {
     0.5 * (placed.middle - placed.foot) + (angle - placed.middle) * stance(placed, worked.gauge)
   }
 
-  foot = Spot {
-    angle: placed.foot + slide.clamp(-leeway(placed), leeway(placed)),
-    radius: crest + foot_gap,
-  }
+  most = leeway(placed, worked.gauge)
+  foot = Spot { angle: placed.foot + slide.clamp(-most, most), radius: crest + foot_gap }
 
-  // A single crochet stands upright on its anchor.
   if stitch is :single {
     if worked.gauge.is_as_estimated() { return (foot, foot.moved(0.0, plain_cross)) }
+
+    // It leans to its own angle, or a short arch beside it could be drawn clear of the next round's
+    // feet.
     return (
       Spot { ..foot, radius: crest + min(foot_gap, height / 4.0) },
-      Spot { ..foot, radius: crest + height },
+      Spot { angle, radius: crest + height },
     )
   }
 

@@ -4,7 +4,7 @@ import ./chart
 import ./chart_reader
 import ./composer { Request }
 import ./crocheter { Worked }
-import ./gauge { Gauge, Unit }
+import ./gauge { Gauge, Measured, Unit }
 import ./hands { Hand, Sizes }
 import ./instructions
 import ./placement { Place }
@@ -251,6 +251,38 @@ test "symbols stand on their anchors in charts that once had them astray" {
     (93_562, 13_366, 45, 8),     // Long beginning chains curved across their cluster.
   )
   work_through(Request { diameter, gauge: Gauge { width: 2_000, height }, tolerance, seed })
+}
+
+test "so do those in short chains, between narrow clusters" {
+  (diameter, height, treble, seed) =
+    each((348_462, 8_000, 8_007, 625), (142_635, 5_412, 10_824, 718))
+  size = Gauge {
+    width: 2_000,
+    height,
+    chain: each(1_000, 1_304),
+    cluster_width: 1_000,
+    tr_height: Measured(treble),
+  }
+
+  work_through(Request { diameter, gauge: size, tolerance: 99, seed })
+}
+
+test "and those in short arches, between tall single crochets" {
+  size = Gauge { width: 2_000, height: 4_391, chain: 1_000, sc_height: 4_386, tr_height: 8_782 }
+  work_through(Request { diameter: 192_928, gauge: size, tolerance: 5, seed: 211 })
+}
+
+test "a doily in four sizes of her own is sound" {
+  size = Gauge {
+    width: 2_000,
+    height: 5_000,
+    chain: 1_700,
+    cluster_width: 2_600,
+    sc_height: 2_500,
+    tr_height: 7_500,
+  }
+
+  work_through(Request { diameter: 300_000, gauge: size, tolerance: 5, seed: 1 })
 }
 
 fn everyday_chart() -> Text {
