@@ -1,7 +1,7 @@
 # Notes
 
 ## Open questions about the spec
-None.
+- May a title without the four optional sizes be shrunk too? With a seed of about 15 digits or more and long measurements, it can run off the page in a wide font. It's left as it is, since rule 10 keeps those charts the same.
 
 ## Rules that must always hold
 1. Every round comes out even: a whole number of repeats takes me exactly once around.

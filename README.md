@@ -4,7 +4,7 @@ Give it a diameter and the size of your stitches, and it composes an original cr
 
 ## Making a doily
 
-Build it with `stet build`, which writes tmp/main. Then work a swatch of double crochet, measure ten stitches across and ten rows up, and divide each by ten.
+Build it with `stet build`, which writes tmp/main. Then measure the width and height of your double crochet, as the next section says.
 
     tmp/main --diameter 20cm --width 2mm --height 5mm --chart doily.svg > doily.txt
 
@@ -14,34 +14,56 @@ Lengths are in `mm`, `cm` or `in`. Each run makes a new design, and puts its num
 
 `--tolerance` is how far a round's length may be from its circle's, in percent, and is 5 by default. The chart is read counterclockwise, and its rounds alternate in color.
 
-There are two limits, which compare lengths after rounding to a micrometer:
+These limits compare lengths after dividing, and rounding to a micrometer:
 - `--height` has to be more than `--width`, since a real dc is taller than it's wide. Otherwise you're told that they may be swapped.
-- `--diameter` can be at most 1500 stitch widths, which is 300cm for stitches 2mm wide.
+- `--chain` and `--cluster-width` can be from half to twice `--width`.
+- `--sc-height` has to be at least a fifth of `--height`, and less than it.
+- `--tr-height` has to be more than `--height`, and at most twice it.
+- `--diameter` can be at most 1500 stitch widths or 1500 chains, whichever is less. That's 300cm if both are 2mm.
 
 It exits with 1 if it finds no doily, 2 for a wrong option or a measurement outside those limits, and 3 if it can't write. It may find none for a doily under about fifteen stitch heights across or over about 200 rounds, or for a tolerance under 5%.
+
+## Measuring your own hand
+
+Only `--width` and `--height` are required, but chains make up over half of a doily's length, so they're well worth measuring too. Use the doily's thread and hook, dampen each swatch, and let it dry flat without stretching. Measure away from its edges, and give the length over the count, which is a whole number from 1 to 1000. So `--chain 5.1cm/30` is 30 chains in 5.1 cm. One stitch's size will do as well, and `--diameter` takes no count.
+
+| Option | Make | Measure | If it's left out |
+|-|-|-|-|
+| `--width` | 12 rows of 15 dc | across 10 dc of a middle row, as in `2cm/10` | |
+| `--height` | the same swatch | up 10 rows, as in `5cm/10` | |
+| `--chain` | 35 chains | along 30 of them, lying straight, as in `5.1cm/30` | `--width` |
+| `--cluster-width` | a row of 12 3-dc clusters with no chains between them, worked over a loose chain so that they can slide until they just touch | across 10 clusters, as in `2.6cm/10` | `--width` |
+| `--sc-height` | 12 rows of 15 sc | up 10 rows, as in `2.5cm/10` | 0.4 of `--height` |
+| `--tr-height` | 12 rows of 15 tr | up 10 rows, as in `7.5cm/10` | 1.4 of `--height` |
+
+    tmp/main --diameter 30cm --width 2cm/10 --height 5cm/10 --chain 5.1cm/30 --sc-height 2.5cm/10 --chart doily.svg
+
+The title has each size that you gave, for one stitch, as in `ch 0.17cm, sc 0.25cm`. If you gave any of the last four, the Gauge line has all six sizes. Values equal to the estimates give the same rounds as leaving them out.
 
 ## How flatness is estimated
 
 | Part | Length along the round | Height |
 |-|-|-|
-| sc | one stitch width | 0.4 of a dc |
-| dc, or a cluster of them | one stitch width | as measured |
-| tr, or a cluster of them | one stitch width | 1.4 of a dc |
-| chains between tall stitches | one stitch width each | none |
-| an arch: chains next to an sc | 0.8 of a width each | an sc, plus 0.3 of a width for each chain |
+| sc | `--width` | `--sc-height` |
+| dc | `--width` | `--height` |
+| tr | `--width` | `--tr-height` |
+| cl | `--cluster-width` | `--height` |
+| tr-cl | `--cluster-width` | `--tr-height` |
+| the ring, and chains between tall stitches | `--chain` for each | none |
+| an arch: chains next to an sc | 0.8 of its chains' length | an sc, plus 0.3 of that length |
 | picot | none | none |
 
-A round adds its highest part to the radius, and its length is compared with the circumference there. Each size is rounded down to a micrometer. These are estimates. Nobody has yet checked them in thread.
+A round adds its highest part to the radius, and its length is compared with the circumference there. Each size is rounded down to a micrometer, once for a whole arch. These are estimates. Nobody has yet checked them in thread.
 
 ## How reach is estimated
 
 A round of the right length may still pucker if it drops farther than its thread reaches. So each place has a level:
 - The ring is level all around.
 - A stitch's level is that of the place it's worked into, plus its height in the table. A beginning chain or cluster counts as the stitch that it stands for.
-- A space's level is midway between those of the stitches at its ends. If either end is an sc, it's at least that sc's level plus 0.3 of a stitch width for each chain.
+- A space's level is midway between those of the stitches at its ends. If either end is an sc, it's at least that sc's level plus 0.3 of its chains' length.
 - Picots are ignored, and sizes are rounded down to a micrometer.
 
-The levels of a stitch and the next may differ by at most one dc height, since a stitch can lean, plus one stitch width for each chain between them. A round that needs more is rejected, at any tolerance. This limit is an estimate too, which only thread could settle. Levels play no part in lengths, circles or the diameter.
+The levels of a stitch and the next may differ by at most one dc height, since a stitch can lean, plus the length of the chains between them. So on level ground, a tr that's over a dc taller than your sc needs a chain beside it. A round that needs more is rejected, at any tolerance. This limit is an estimate too, which only thread could settle. Levels play no part in lengths, circles or the diameter.
 
 ## What's proved, and what's tested
 
@@ -51,24 +73,26 @@ The levels of a stitch and the next may differ by at most one dc height, since a
 - its length, by the table above, is within the tolerance of its circle
 - by the levels above, each stitch is within reach of the next, in every repeat and across the join
 
+These use the sizes that you measured, with an estimate only for each that you left out.
+
 It's also proved that this check rejects no round that divides evenly, is anchored in a pattern that repeats with it, and is within the tolerance and within reach. That the chains which are measured as arches are the ones next to an sc is checked for every round, and the program panics if they aren't.
 
 **The command.** The finished diameter is checked on every run. It's proved that:
-- the chart and the instructions are made from one doily, which has your gauge and tolerance, and is within one stitch height of your diameter
+- the chart and the instructions are made from one doily, which has just the sizes that you gave and your tolerance, and is within one stitch height of your diameter
 - instructions are only printed once the chart is saved where you asked, and exit code 0 means that both are complete
 - the chart isn't saved over the file that standard output was found to be going to
 - if no doily is found, nothing is saved, no instructions are printed and the exit code is 1
 - measurements outside the limits above, and no others, are refused before any search: a message is given, nothing is saved, no instructions are printed and the exit code is 2
 
-These proofs begin once the options have been read. Reading them is only tested, and so is what each message says.
+These proofs begin once the options have been read. Reading them and dividing by a count are only tested, and so are the title, which message is given and what it says.
 
 **The stitches.** For each round, the marks that are laid out for the chart and the steps that are laid out for the instructions are proved to have the same number of each stitch, counting beginning chains and slip stitches. The steps are also proved to slip as far as the first anchor, and to skip just enough to get from each anchor to the next.
 
 **Only tested.** Turning those marks and steps into SVG and English isn't proved, and nor is the drawing or wording of the foundation ring. They're tested on generated patterns:
 - A test crocheter, who knows only the printed words, works each pattern stitch by stitch. Her anchors, beginnings, joins, levels and measurements are compared with the rules, and with the printed counts, size, gauge and lengths.
-- A test reader tells the chart's symbols apart by their shapes. They have to be her stitches, in her order, each standing on the place that she worked it into. The chart has to be symmetrical, numbered, on its page and true to its key. No number may be painted over a symbol, and a round's beginning chains have to be clear of the posts of the cluster that they lead up to. Other symbols can overlap.
+- A test reader tells the chart's symbols apart by their shapes. They have to be her stitches, in her order, each standing on the place that she worked it into. The chart has to be to scale, symmetrical, numbered, on its page and true to its key. No number may be painted over a symbol, and a round's beginning chains have to be clear of the posts of the cluster that they lead up to. Other symbols can overlap.
 
-Also only tested: that the search finds a doily, that it has a center and an edging, that stitches can reach their anchors without crowding them, and that a seed repeats its design. Nothing proves that the program can't panic.
+Also only tested: that the search finds a doily, that it has a center and an edging, that stitches can reach their anchors without crowding them, that a title makes its pattern again and fits the page, and that without the four optional sizes a seed gives the pattern that it always has. Nothing proves that the program can't panic.
 
 ## The code
 
