@@ -1,7 +1,7 @@
 # Notes
 
 ## Open questions about the spec
-- May a title without the four optional sizes be shrunk too? With a seed of about 15 digits or more and long measurements, it can run off the page in a wide font. It's left as it is, since rule 10 keeps those charts the same.
+- What should `--without-clusters` give if the design only lies flat with its clusters? Where `--cluster-width` differs from `--width`, plain stitches change a round's length, and the ticket keeps the chains as they are. Rules 3 and 8 come first, so if that takes a round outside the tolerance, there's no doily. Refitting the chains, or searching for another design, would give one, but not the design that I chose.
 
 ## Rules that must always hold
 1. Every round comes out even: a whole number of repeats takes me exactly once around.
@@ -12,18 +12,23 @@
 6. No stitch is farther above or below the next than one dc height plus the length of the chains between them.
 7. Measurements that are refused get me a reason at once, and nothing is written.
 8. Every round lies flat and is within reach in the sizes that I measured. An estimate only stands in for what I left out.
-9. A title's number and measurements, with the same tolerance, make that pattern again.
-10. Without `--chain`, `--cluster-width`, `--sc-height` and `--tr-height`, a seed gives exactly the instructions and chart that it gave before there were such options. Values equal to the estimates give the same rounds.
+9. A title's number and measurements, with the same tolerance, make that pattern again. If it ends with `, without clusters`, it needs `--without-clusters` too.
+10. Without `--without-clusters`, a seed gives exactly the instructions and chart that it gave before there was that option. If `--chain`, `--cluster-width`, `--sc-height` and `--tr-height` are left out too, they're those from before there were any of these. Values equal to the estimates give the same rounds.
+11. With `--without-clusters`, I'm never told to make a cluster, and the chart draws none.
 
 ## Other rules that a crocheter would notice
 - A length is from 0.1 mm to 100 m, and is rounded to a micrometer. The instructions use the diameter's unit.
 - A stitch's size may be a length over a count from 1 to 1000. It's divided before it's rounded, and the range and every limit apply to the result.
 - If the measurements break more than one limit, only the first of these is reported: a length that's unreadable or outside that range, a swap, `--chain`, `--cluster-width`, `--sc-height`, `--tr-height`, and a diameter of over 1500 stitch widths or 1500 chains.
-- The title adds just those of the four that I gave, in that order, each for one stitch and in the unit that I used. If I gave any, the Gauge line has all six sizes, and the chart's title is made small enough to fit the page.
+- The title adds just those of the four that I gave, in that order, each for one stitch and in the unit that I used. If I gave any, the Gauge line has all six sizes.
+- With `--without-clusters`, the title ends with `, without clusters`, even if the design had none.
+- With that option or any of the four sizes, the chart's title is made small enough to fit the page. No other title is ever shrunk.
+- `--without-clusters` gives the design that I'd get without it, with a dc for each cl and a tr for each tr-cl. Beginnings, joins, skips, counts, lengths and both keys are those of the plain stitches.
+- If a round would then ruffle or cup, I'm told which, nothing is written and the exit code is 1.
 - The diameter leaves out the picots.
 - A doily has a chain ring, a center round and a scalloped edging at least. Only the edging has picots.
 - The whole design repeats at least five times, and is the same in a mirror, so a left-handed crocheter can use the same instructions.
-- A round of the right length is still passed over if a fan is too wide for its stitches, a figure leans far from its anchor, or a space is overcrowded.
+- A round of the right length is still passed over if a fan is too wide for its stitches, a figure leans far from its anchor, or a space is overcrowded. That's judged before any clusters are replaced.
 - If any of my sizes differs from its estimate, a doily may also have rounds of arches between runs of two or three sc. Such a run only goes in a space that has a chain for each.
 - The work is never turned or cut. Each round is joined with a slip stitch, and the next slips along to its first anchor.
 - A round's printed count takes its beginning chain or cluster as the stitch that it stands for. The chart draws it as it's worked.
