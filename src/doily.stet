@@ -40,3 +40,20 @@ pub fn Doily.work(edit self, next: Motif) {
 
 // Pulls out all but the first `keep` rounds.
 pub fn Doily.unravel(edit self, keep: Size) { @rounds.truncate(keep) }
+
+// The first round that doesn't lie flat in plain stitches, counted from 1.
+pub data NeedsClusters { round_number: Int }
+
+// Works the same design again in plain stitches. Their width may differ from a cluster's, so each
+// round has to be accepted anew.
+pub fn Doily.without_clusters(self) -> Doily {
+  var plain = Doily(@gauge, @tolerance, @ring_chains)
+  for at, worked in @rounds {
+    plain.work(worked.motif.without_clusters()) catch e {
+      if e is not :ruffles | :cups { panic("plain stitches only change a round's length") }
+      fail NeedsClusters { round_number: at + 1 }
+    }
+  }
+
+  plain
+}

@@ -77,6 +77,15 @@ pub StitchSize is FromText {
 // These are US terms. A cluster is three stitches that are closed together, so it has one top.
 pub type Stitch = single | double | treble | cluster | treble_cluster
 
+// The stitch that's worked in place of a cluster. It's as high, but may not be as wide.
+pub fn Stitch.plain(self) -> Stitch {
+  match self {
+    :cluster => :double
+    :treble_cluster => :treble
+    :single | :double | :treble => self
+  }
+}
+
 // The size of one double crochet, and whichever other sizes she measured. The rest are estimated.
 pub data Gauge {
   width: Measured,

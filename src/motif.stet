@@ -16,6 +16,10 @@ pub fn Part.chains(self) -> Int {
   if self is :chain(chains) | :arch(chains) { chains } else { 0 }
 }
 
+fn Part.plain(self) -> Part {
+  if self is :stitch(stitch) { :stitch(stitch.plain()) } else { self }
+}
+
 // An arch that's pulled up at its middle is taken to be two 3-4-5 triangles. So it spans 4/5 of its
 // chain's length, and rises by 3/10 of it above the single crochet that it springs from.
 pub fn Part.width(self, gauge: Gauge) -> Int {
@@ -45,6 +49,14 @@ pub data Group { anchor: Int, figure: Figure, link: Part? = none }
 
 pub fn Group.parts(self) -> List<Part> {
   if @link is some(link) { @figure + [link] } else { @figure }
+}
+
+fn Group.without_clusters(self) -> Group {
+  Group {
+    anchor: @anchor,
+    figure: @figure.map(part => part.plain()),
+    link: @link.map(part => part.plain()),
+  }
 }
 
 // One repeat. It moves along `span` parts of the round before.
@@ -103,6 +115,10 @@ pub fn Motif.height(self, gauge: Gauge) -> Int {
   claim estimates.is_highest(result, parts_of(@groups), gauge)
 
   @parts().map(part => part.height(gauge)).max() else panic("a motif has a stitch")
+}
+
+pub fn Motif.without_clusters(self) -> Motif {
+  Motif { span: @span, groups: @groups.map(group => group.without_clusters()) }
 }
 
 // How high each place of a round stands above the ring, until they repeat.

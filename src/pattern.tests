@@ -4,6 +4,7 @@ import ./chart
 import ./chart_reader
 import ./composer { Request }
 import ./crocheter { Worked }
+import ./doily { Doily, NeedsClusters }
 import ./gauge { Gauge, Measured, Unit }
 import ./hands { Hand, Sizes }
 import ./instructions
@@ -133,7 +134,10 @@ fn expect_heading(lines: [Str], request: Request, radius: F64, rounds: Int, unit
 }
 
 fn work_through(request: Request, unit: Unit = :cm) {
-  piece = composer.compose(request)
+  expect_sound(composer.compose(request), request, unit)
+}
+
+fn expect_sound(piece: Doily, request: Request, unit: Unit) {
   svg = chart.svg(piece, "")
   text = instructions.write(piece, "", unit)
   expect text.contains("Ring: Ch {piece.ring_chains}, join")
@@ -283,6 +287,79 @@ test "a doily in four sizes of her own is sound" {
   }
 
   work_through(Request { diameter: 300_000, gauge: size, tolerance: 5, seed: 1 })
+}
+
+// What she makes of each round, from the printed words.
+fn as_worked(piece: Doily) -> List<Worked> {
+  var rounds = List<Worked>(), below = List<Text>()
+  for line in instructions.write(piece, "", :cm).lines() {
+    sentence = line.strip_prefix("Rnd {rounds.size + 1}: ") else continue
+    worked = crocheter.follow(sentence, below)
+    below = worked.places
+    rounds.push(worked)
+  }
+
+  rounds
+}
+
+fn in_plain_stitches(places: [Text]) -> List<Text> {
+  places.map(place => place.replace("tr-cl", "tr").replace("cl", "dc"))
+}
+
+// She works a design with its clusters and without, and only those stitches may differ. If it's
+// refused, the round that's named has to be the first that wouldn't lie flat.
+fn work_without_clusters(request: Request) {
+  design = composer.compose(request)
+  clustered = as_worked(design)
+  piece = design.without_clusters() catch e {
+    for at, worked in clustered[..e.round_number] {
+      (length, _) = measure(in_plain_stitches(worked.places), hands.sizes(request.gauge))
+      ease = length / (tau * F64(design.rounds[at].radius)) - 1.0
+      excess = ease.abs() - F64(request.tolerance) / 100.0
+      expect if at + 1 == e.round_number { excess > -rounding } else { excess < rounding }
+    }
+
+    fail e
+  }
+
+  expect_sound(piece, request, :cm)
+  expect piece.ring_chains == design.ring_chains and piece.rounds.size == clustered.size
+  for at, worked in as_worked(piece) {
+    expect worked.steps.all(step => not step.name.contains("cl"))
+    expect worked.places == in_plain_stitches(clustered[at].places)
+    expect worked.footings == clustered[at].footings
+  }
+}
+
+test "if her clusters are as wide as her dc, any design can be worked without them" (
+  hand: Hand,
+  across: FewAcross,
+  tolerance: Tolerance,
+  seed: Int,
+) {
+  set_time_limit(120s)
+  size = Gauge { ..hand.gauge(), cluster_width: none }
+  request = Request { diameter: size.height * across, gauge: size, tolerance, seed }
+  work_without_clusters(request) catch composer.NothingFits {} {}
+}
+
+test "in any other hand, it's refused only if it wouldn't lie flat" (
+  hand: Hand,
+  cluster: hands.HalfToTwice,
+  across: FewAcross,
+  tolerance: Tolerance,
+  seed: Int,
+) {
+  set_time_limit(120s)
+  size = Hand { ..hand, cluster }.gauge()
+  request = Request { diameter: size.height * across, gauge: size, tolerance, seed }
+  work_without_clusters(request) catch e { expect e is composer.NothingFits(_) | NeedsClusters(_) }
+}
+
+test "everyday doilies, whose petals end in clusters, can be worked without them" {
+  set_time_limit(120s)
+  size = Gauge { width: 2_000, height: 5_000 }
+  work_without_clusters(Request { diameter: 300_000, gauge: size, tolerance: 5, seed: each(1..=8) })
 }
 
 fn everyday_chart() -> Text {
