@@ -139,14 +139,13 @@ fn draw_key(used: [Symbol]) -> List<Html> {
   })
 }
 
-// Only her extra sizes make a title shrink, since a chart without them has to stay as it was. In
-// the widest of the usual serif fonts, a title's characters average under 3/5 of the font's size.
-fn title_size(title: Str, size: Gauge) -> Int {
+// In the widest of the usual serif fonts, a title's characters average under 3/5 of its size.
+fn title_size(title: Str, may_shrink: Bool) -> Int {
   (full, room) = (24, (page - 2 * margin) * 5 / 3)
-  if size.is_detailed() and full * title.size > room { room / title.size } else { full }
+  if may_shrink and full * title.size > room { room / title.size } else { full }
 }
 
-pub fn svg(piece: Doily, title: Str) -> Text {
+pub fn svg(piece: Doily, title: Str, may_shrink_title: Bool = true) -> Text {
   used = symbols.used_in(piece.rounds)
   key_top = page + 50
   height = key_top + used.size.ceil_div(key_columns) * key_row
@@ -159,7 +158,7 @@ pub fn svg(piece: Doily, title: Str) -> Text {
       fill="none" stroke-width="1.1" stroke-linecap="round">
     <title>{title}</title>
     <rect width="{page}" height="{height}" fill="{paper}"/>
-    <text x="{page / 2}" y="44" font-size="{title_size(title, piece.gauge)}" text-anchor="middle" fill="{inks[0]}">{title}</text>
+    <text x="{page / 2}" y="44" font-size="{title_size(title, may_shrink_title)}" text-anchor="middle" fill="{inks[0]}">{title}</text>
     <g transform="translate({page / 2} {page / 2 + 34}) scale({zoom.to_fixed(6)})">
     {draw_rounds(piece)}
     </g>

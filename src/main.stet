@@ -19,6 +19,7 @@ data Options {
   cluster_width: StitchSize?,  // the width of a cluster; --width by default
   sc_height: StitchSize?,  // the height of a single crochet; 0.4 of --height by default
   tr_height: StitchSize?,  // the height of a treble; 1.4 of --height by default
+  without_clusters: Bool,  // work the same design with a dc or a tr in place of each cluster
   chart: cli.File,  // where to save the chart, as SVG
   seed: Int?,  // which design to make; a new one each time if you leave this out
   tolerance: Tolerance = 5,  // how far a round's length may be from its circle's
@@ -108,8 +109,12 @@ fn Options.title(self, seed: Int) -> Text {
     if given is some(size) { title.add(", {stitch} {size}") }
   }
 
+  if @without_clusters { title.add(", without clusters") }
   title
 }
+
+// A chart with none of these options has to stay as it always was, however long its title.
+fn Options.may_shrink_title(self) -> Bool { @without_clusters or @gauge().is_detailed() }
 
 spec fn is_believable(options: Options) -> Bool {
   (width, height) = (options.width.microns, options.height.microns)
@@ -134,18 +139,18 @@ spec fn is_as_asked(piece: Doily, options: Options) -> Bool {
 }
 
 // The chart is of the doily that she asked for, and goes where she asked.
-claim before chart.svg(piece, _) {
+claim before chart.svg(piece, _, _) {
   any cli.read<Options>(_, _, _, _, _) returned options { is_as_asked(piece, options) }
 }
 
 claim before io.save(path, saved, _) {
   (any cli.read<Options>(_, _, _, _, _) returned options { path == options.chart.path() })
-    and any chart.svg(_, _) returned picture { saved == picture.bytes }
+    and any chart.svg(_, _, _) returned picture { saved == picture.bytes }
 }
 
 // The instructions are for that same doily, in her unit, and are only printed once it's saved.
 claim before instructions.write(piece, title, unit) {
-  (any chart.svg(drawn, heading) returned _ { drawn == piece and heading == title })
+  (any chart.svg(drawn, heading, _) returned _ { drawn == piece and heading == title })
     and any cli.read<Options>(_, _, _, _, _) returned options { unit == options.diameter.unit }
 }
 
@@ -169,7 +174,7 @@ fn main() -> u8 {
 
   claim chart.svg.calls.size <= 1
   claim (result == 0) == (io.write_stdout returned _)
-  claim (result == 1) == (composer.compose failed _)
+  claim (result == 1) == (composer.compose failed _ or Doily.without_clusters failed _)
   claim if result is 1 | 2 { io.save never called and io.write_stdout never called }
 
   // Measurements that can't be hers get a reason, with no search and no look at a file.
@@ -202,15 +207,24 @@ fn main() -> u8 {
     seed: options.seed else Random.below(1_000_000),
   }
 
-  piece = composer.compose(request) catch _ {
+  var piece = composer.compose(request) catch _ {
     return io.report(
       1,
       "doily: found no flat doily of that size in those stitches; check the measurements, or try a larger or smaller --diameter, a wider --tolerance or another --seed",
     )
   }
 
+  if options.without_clusters {
+    piece = piece.without_clusters() catch e {
+      return io.report(
+        1,
+        "doily: found no flat doily without clusters: round {e.round_number} of design no. {request.seed} would be outside the tolerance, since your dc isn't the same width as your clusters; try another --seed, or leave out --cluster-width for a design that suits plain stitches",
+      )
+    }
+  }
+
   title = options.title(request.seed)
-  io.save(options.chart.path(), chart.svg(piece, title)) catch e {
+  io.save(options.chart.path(), chart.svg(piece, title, options.may_shrink_title())) catch e {
     return io.report(3, "doily: couldn't save the chart: {e}")
   }
 

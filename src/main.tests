@@ -1,5 +1,6 @@
 // These tests run the real main on a simulated machine.
 import server/scenarios { read_file, run_command }
+import ./chart_reader
 import ./gauge { Measured, Unit }
 
 fn with_tool(scene: fn()) {
@@ -326,6 +327,91 @@ test "the diameter is at most 1500 chains or stitch widths, whichever is less" w
   )
   with_tool(() => {
     expect reason_for("{measurements} --seed 1").contains(" 1500 {largest} ")
+  })
+}
+
+test "without clusters, the chart has none, and has the instructions' title" with scenarios {
+  with_tool(() => {
+    run = run_command("--diameter 20cm {thread} --seed 1 --without-clusters --chart a.svg")
+    title = "Doily no. 1: 20cm, in stitches of 2mm by 5mm, without clusters"
+    picture = read_file("a.svg") else panic("it's saved")
+    expect run.exit_code == 0 and run.stdout.lines()[0] == title and picture.count(">{title}<") == 2
+    expect not run.stdout.trim_prefix(title).replace("circle", "").contains("cl")
+    expect not picture.replace(title, "").contains("cluster")
+  })
+}
+
+test "the number in a title without clusters makes the same doily again" with scenarios {
+  with_tool(() => {
+    options = "--diameter 8cm {thread} --without-clusters"
+    first = run_command("{options} --chart a.svg")
+    seed = first.stdout.cut(':').0.trim_prefix("Doily no. ")
+    expect first.exit_code == 0 and run_command("{options} --chart b.svg --seed {seed}") == first
+    expect read_file("a.svg") == read_file("b.svg")
+  })
+}
+
+test "a long title fits the page without clusters or in her sizes, and no other is shrunk"
+    with scenarios {
+  option =
+    each("--without-clusters", "--chain 0.08335in", "--without-clusters --chain 0.08335in", "")
+  long = "--diameter 3.93701in --width 0.08335in --height 0.19685in --seed -9223372036854775808"
+  with_tool(() => {
+    expect run_command("{long} {option} --chart a.svg").exit_code == 0
+    picture = read_file("a.svg") else panic("it's saved")
+    if option == "" {
+      expect picture.contains(`font-size="24"`)
+    } else {
+      expect 0.6 < chart_reader.title_share(picture) < 0.96
+    }
+  })
+}
+
+test "a design that only lies flat in her clusters isn't given without them" with scenarios {
+  options = "--diameter 20cm {thread} --seed 1"
+  clusters = "--cluster-width {each("1mm", "3mm")}"
+  with_tool(() => {
+    expect run_command("{options} {clusters} --chart a.svg").exit_code == 0
+
+    run = run_command("{options} {clusters} --without-clusters --chart old.svg")
+    expect run.exit_code == 1 and run.stdout == "" and read_file("old.svg") == "old"
+    expect run.stderr.contains("found no flat doily without clusters: round ")
+
+    expect run.stderr.contains("leave out --cluster-width")
+    expect run_command("{options} --without-clusters --chart a.svg").exit_code == 0
+  })
+}
+
+test "one that still lies flat is measured in plain stitches, under the same gauge" with scenarios {
+  options = "--diameter 5cm {thread} --cluster-width 2.01mm --seed 1 --chart a.svg"
+  with_tool(() => {
+    (design, plain) = (run_command(options), run_command("{options} --without-clusters"))
+    expect plain.exit_code == 0 and plain.stdout.lines()[1..5] == design.stdout.lines()[1..5]
+    expect design.stdout.contains("Length: 5.61 cm, on a circle of 5.8 cm.")
+    expect plain.stdout.contains("Length: 5.6 cm, on a circle of 5.8 cm.")
+  })
+}
+
+test "what's refused with clusters is refused in the same way without them" with scenarios {
+  (measurements, exit_code, reason) = each(
+    ("--diameter 20cm --width 5mm --height 2mm", 2, "swapped"),
+    ("--diameter 20cm {thread} --sc-height 6mm --cluster-width 4.001mm", 2, "--cluster-width"),
+    ("--diameter 301cm {thread}", 2, "1500"),
+    ("--diameter 1mm {thread}", 1, "found"),
+  )
+  with_tool(() => {
+    run = run_command("{measurements} --seed 1 --without-clusters --chart old.svg")
+    expect run.exit_code == exit_code and run.stdout == "" and run.stderr.contains(reason)
+    expect run == run_command("{measurements} --seed 1 --chart old.svg")
+    expect read_file("old.svg") == "old"
+  })
+}
+
+test "--without-clusters is in the help, and takes no value" with scenarios {
+  with_tool(() => {
+    expect run_command("--help").stdout.contains("--without-clusters")
+    expect reason_for("--diameter 5cm {thread} --without-clusters=false")
+      .contains("--without-clusters")
   })
 }
 

@@ -3,7 +3,7 @@
 set -eu
 
 hand='--chain 1.7mm --cluster-width 2.6mm --sc-height 2.5mm --tr-height 7.5mm'
-for size in 20cm 200cm 300cm "255cm $hand"; do
+for size in 20cm 200cm 300cm "255cm $hand" "300cm --without-clusters"; do
   "$PROGRAM" --diameter $size --width 2mm --height 5mm --seed 1 --chart doily.svg > doily.txt
   grep -q '^Fasten off' doily.txt
   test "$(grep -c '^Rnd ' doily.txt)" = "$(grep -c '<g id="round-' doily.svg)"
