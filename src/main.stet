@@ -6,6 +6,7 @@ import ./composer { Request }
 import ./doily { Doily }
 import ./gauge { Gauge, Length, Measured, StitchSize }
 import ./instructions
+import ./plain
 import ./round { Tolerance }
 
 // Composes a crochet doily that lies flat. Saves its symbol chart, and prints its instructions.
@@ -136,6 +137,9 @@ spec fn is_as_asked(piece: Doily, options: Options) -> Bool {
     and piece.gauge.tr_height == options.tr_height?.microns
     and piece.tolerance == options.tolerance
     and (2 * piece.radius() - options.diameter.microns).abs() <= options.height.microns
+    and if options.without_clusters {
+      every worked in piece.rounds { plain.has_no_clusters(worked) }
+    }
 }
 
 // The chart is of the doily that she asked for, and goes where she asked.
@@ -146,6 +150,17 @@ claim before chart.svg(piece, _, _) {
 claim before io.save(path, saved, _) {
   (any cli.read<Options>(_, _, _, _, _) returned options { path == options.chart.path() })
     and any chart.svg(_, _, _) returned picture { saved == picture.bytes }
+}
+
+// Clusters are only replaced if she asked, and then in the design that the search found.
+claim before Doily.without_clusters(design) {
+  (any cli.read<Options>(_, _, _, _, _) returned options { options.without_clusters })
+    and any composer.compose(_) returned found { found == design }
+}
+
+claim before chart.svg(piece, _, _) {
+  (any composer.compose(_) returned found { found == piece })
+    or any Doily.without_clusters(_) returned replaced { replaced == piece }
 }
 
 // The instructions are for that same doily, in her unit, and are only printed once it's saved.
@@ -218,7 +233,7 @@ fn main() -> u8 {
     piece = piece.without_clusters() catch e {
       return io.report(
         1,
-        "doily: found no flat doily without clusters: round {e.round_number} of design no. {request.seed} would be outside the tolerance, since your dc isn't the same width as your clusters; try another --seed, or leave out --cluster-width for a design that suits plain stitches",
+        "doily: found no flat doily without clusters: round {e.round_number} of design no. {request.seed} would be outside the tolerance, since your dc isn't the same width as your clusters; leave out --cluster-width for a design that suits plain stitches, or try another --seed",
       )
     }
   }

@@ -1,6 +1,7 @@
 // What one repeat of a round is made of, and how much room it's estimated to take.
 import ./estimates
 import ./gauge { Gauge, Stitch }
+import ./plain
 
 pub type Chains = Int where 1 <= it <= 12
 
@@ -118,6 +119,8 @@ pub fn Motif.height(self, gauge: Gauge) -> Int {
 }
 
 pub fn Motif.without_clusters(self) -> Motif {
+  claim result.span == @span and plain.are_same_groups(result.groups, @groups)
+
   Motif { span: @span, groups: @groups.map(group => group.without_clusters()) }
 }
 

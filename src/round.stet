@@ -3,6 +3,7 @@ import ./estimates
 import ./gauge { Gauge }
 import ./levels
 import ./motif { Edge, Levels, Motif, parts_of }
+import ./plain
 
 // How far a round's length may be from its circle's, in percent.
 pub type Tolerance = Int where 1 <= it <= 99
@@ -15,7 +16,7 @@ pub type Rejection =
   | too_steep       // its thread doesn't reach from some stitch to the next
 
 // 710/113 is within one part in ten million of 2π.
-spec fn is_flat(length: Int, radius: Int, tolerance: Int) -> Bool {
+pub spec fn is_flat(length: Int, radius: Int, tolerance: Int) -> Bool {
   710 * radius * (100 - tolerance) <= 113 * length * 100 <= 710 * radius * (100 + tolerance)
 }
 
@@ -76,6 +77,15 @@ pub fn Round.new(below: Edge, motif: Motif, gauge: Gauge, tolerance: Tolerance) 
         and estimates.is_within_reach(reached, parts_of(motif.groups), times, gauge))
   }
 
+  claim if fails Rejection.ruffles or fails Rejection.cups {
+    motif.span > 0
+      and not is_flat(
+        below.size() / motif.span * motif.length(gauge),
+        below.radius + motif.height(gauge),
+        tolerance,
+      )
+  }
+
   if motif.span <= 0 or below.size() % motif.span != 0 { fail Rejection.uneven }
   if not has_anchors(motif, below) { fail Rejection.missing_anchor }
 
@@ -117,6 +127,30 @@ pub fn Round.edge(self) -> Edge {
   claim result.repeats == @repeats and result.radius == @radius and result.levels == @levels
 
   Edge { parts: @motif.parts(), repeats: @repeats, radius: @radius, levels: @levels }
+}
+
+// The same round in plain stitches, or none if they wouldn't lie flat. `below` is the edge that it
+// was worked on, but in plain stitches too.
+pub fn Round.without_clusters(self, below: Edge) -> Round? {
+  proved require below.radius == @below.radius and below.repeats == @below.repeats
+  proved require below.parts.size == @below.parts.size
+  claim (result is not none) == plain.would_lie_flat(self)
+  claim if result is some(made) {
+    made.below == below
+      and made.gauge == @gauge
+      and made.tolerance == @tolerance
+      and plain.is_same_round(made, self)
+      and plain.has_no_clusters(made)
+  }
+
+  replaced = @motif.without_clusters()
+  proof plain.parts_follow_groups(replaced.groups, @motif.groups)
+  proof plain.is_as_high(parts_of(@motif.groups), @radius - @below.radius, @gauge)
+  prove below.parts.size * below.repeats / @motif.span == @repeats
+  Round(below, replaced, @gauge, @tolerance) catch e {
+    if e is not :ruffles | :cups { panic("plain stitches only change a round's length") }
+    return none
+  }
 }
 
 pub fn Round.circumference(self) -> Int {
