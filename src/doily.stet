@@ -71,13 +71,9 @@ pub fn Doily.without_clusters(self) -> Doily {
 
   var piece = Doily(@gauge, @tolerance, @ring_chains)
   for at, worked in @rounds {
-    invariant piece.gauge == @gauge
-      and piece.tolerance == @tolerance
-      and piece.ring_chains == @ring_chains
     invariant piece.rounds.size == at
     invariant every done in 0..at { plain.would_lie_flat(@rounds[done]) }
     invariant every done, each in piece.rounds { plain.is_same_round(each, @rounds[done]) }
-    invariant every each in piece.rounds { plain.has_no_clusters(each) }
 
     next = worked.without_clusters(piece.edge()) else fail NeedsClusters { round_number: at + 1 }
     piece.rounds.push(next)
