@@ -23,6 +23,16 @@ These limits compare lengths after dividing, and rounding to a micrometer:
 
 It exits with 1 if it finds no doily, 2 for a wrong option or a measurement outside those limits, and 3 if it can't write. It may find none for a doily under about fifteen stitch heights across or over about 200 rounds, or for a tolerance under 5%.
 
+## Working it without clusters
+
+Add `--without-clusters` to get the same design with a dc in place of each cl, and a tr in place of each tr-cl, in both the chart and the instructions:
+
+    tmp/main --diameter 20cm --width 2mm --height 5mm --seed 1 --without-clusters --chart doily.svg
+
+The ring, the chains between stitches, the picots and the places that you work into stay as they are. The title ends with `, without clusters`, so give the option again to remake that pattern.
+
+If your `--cluster-width` differs from your `--width`, plain stitches change a round's length. That often takes it outside the tolerance, and then you're told which round, nothing is written and the exit code is 1. Leave out `--cluster-width` for another design that suits plain stitches, or try another seed.
+
 ## Measuring your own hand
 
 Only `--width` and `--height` are required, but chains make up over half of a doily's length, so they're well worth measuring too. Use the doily's thread and hook, dampen each swatch, and let it dry flat without stretching. Measure away from its edges, and give the length over the count, which is a whole number from 1 to 1000. So `--chain 5.1cm/30` is 30 chains in 5.1 cm. One stitch's size will do as well, and `--diameter` takes no count.
@@ -77,11 +87,18 @@ These use the sizes that you measured, with an estimate only for each that you l
 
 It's also proved that this check rejects no round that divides evenly, is anchored in a pattern that repeats with it, and is within the tolerance and within reach. That the chains which are measured as arches are the ones next to an sc is checked for every round, and the program panics if they aren't.
 
+**Without clusters.** The rules above hold for the plain rounds too. It's proved that:
+- each cl becomes a dc and each tr-cl a tr, and the ring, the other stitches, the chains between them, the picots, anchors, repeats and circles stay the same
+- a design is refused just when one of its rounds would be outside the tolerance in plain stitches
+- with the option, the doily that's charted and written has no cluster, and none is made by the marks or steps that are laid out for its rounds, even where a round begins
+
+That plain stitches keep their anchors and reach is checked for every round, and the program panics if they don't. That the keys, the English and the SVG have no cluster stitches is only tested.
+
 **The command.** The finished diameter is checked on every run. It's proved that:
 - the chart and the instructions are made from one doily, which has just the sizes that you gave and your tolerance, and is within one stitch height of your diameter
 - instructions are only printed once the chart is saved where you asked, and exit code 0 means that both are complete
 - the chart isn't saved over the file that standard output was found to be going to
-- if no doily is found, nothing is saved, no instructions are printed and the exit code is 1
+- if no doily is found, or it can't be worked without clusters as you asked, nothing is saved, no instructions are printed and the exit code is 1
 - measurements outside the limits above, and no others, are refused before any search: a message is given, nothing is saved, no instructions are printed and the exit code is 2
 
 These proofs begin once the options have been read. Reading them and dividing by a count are only tested, and so are the title, which message is given and what it says.
@@ -92,11 +109,11 @@ These proofs begin once the options have been read. Reading them and dividing by
 - A test crocheter, who knows only the printed words, works each pattern stitch by stitch. Her anchors, beginnings, joins, levels and measurements are compared with the rules, and with the printed counts, size, gauge and lengths.
 - A test reader tells the chart's symbols apart by their shapes. They have to be her stitches, in her order, each standing on the place that she worked it into. The chart has to be to scale, symmetrical, numbered, on its page and true to its key. No number may be painted over a symbol, and a round's beginning chains have to be clear of the posts of the cluster that they lead up to. Other symbols can overlap.
 
-Also only tested: that the search finds a doily, that it has a center and an edging, that stitches can reach their anchors without crowding them, that a title makes its pattern again and fits the page, and that without the four optional sizes a seed gives the pattern that it always has. Nothing proves that the program can't panic.
+Also only tested: that the search finds a doily, that it has a center and an edging, that stitches can reach their anchors without crowding them, that a title makes its pattern again, that it fits the page if it has an optional size or is without clusters, and that a seed gives the pattern that it always has unless you add `--without-clusters`. Nothing proves that the program can't panic.
 
 ## The code
 
 - `gauge` and `motif` describe stitches and their sizes. `levels` finds how high each place stands. `round` and `doily` hold the rules.
 - `vocabulary` and `bands` propose rounds, `fitting` chooses their chains, `layout` and `symmetry` weed out the ugly ones, and `composer` searches.
 - `symbols` says what the hook makes. `script` and `instructions` write it, and `marks` and `chart` draw it.
-- `estimates` restates the estimates above for the proofs, and `periods` has lemmas for them. `pattern.tests` checks whole patterns, with the help of `crocheter`, `reach`, `chart_reader` and `placement`.
+- `estimates` restates the estimates above for the proofs, `plain` restates what replacing clusters means, and `periods` has lemmas for them. `pattern.tests` checks whole patterns, with the help of `crocheter`, `reach`, `chart_reader` and `placement`.
