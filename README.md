@@ -77,39 +77,48 @@ The levels of a stitch and the next may differ by at most one dc height, since a
 
 ## What's proved, and what's tested
 
+"Flat", "within reach" and the diameter all mean by the estimates above, in the sizes that you measured. No proof says how real thread will lie.
+
 **The rounds.** Every round is checked as it's added. It's proved that no round gets into a doily unless:
 - its repeats go around the round before a whole number of times
-- in every repeat, it works only into stitches and spaces that the round before made, in order, and finds the same ones as in the first repeat
-- its length, by the table above, is within the tolerance of its circle
-- by the levels above, each stitch is within reach of the next, in every repeat and across the join
+- it works only into stitches and spaces that the round before made, in order, and into the same kinds in every repeat
+- its length is within the tolerance of its circle
+- each stitch is within reach of the next, in every repeat and across the join
 
-These use the sizes that you measured, with an estimate only for each that you left out.
-
-It's also proved that this check rejects no round that divides evenly, is anchored in a pattern that repeats with it, and is within the tolerance and within reach. That the chains which are measured as arches are the ones next to an sc is checked for every round, and the program panics if they aren't.
+It's also proved that this check accepts every round that keeps those rules and repeats in step with the round before, though the search may pass one over for its looks. That just the chains next to an sc are measured as arches is checked for every round, and the program panics if they aren't.
 
 **Without clusters.** The rules above hold for the plain rounds too. It's proved that:
-- each cl becomes a dc and each tr-cl a tr, and the ring, the other stitches, the chains between them, the picots, anchors, repeats and circles stay the same
-- a design is refused just when one of its rounds would be outside the tolerance in plain stitches
-- with the option, the doily that's charted and written has no cluster, and none is made by the marks or steps that are laid out for its rounds, even where a round begins
+- each cl becomes a dc and each tr-cl a tr, and the ring, the other stitches, the chains between them, the picots, the places worked into, the repeats and the circles stay the same
+- a design is refused if one of its rounds would be outside the tolerance in plain stitches, and for no other reason
+- no round has a cluster left, even where it begins
 
-That plain stitches keep their anchors and reach is checked for every round, and the program panics if they don't. That the keys, the English and the SVG have no cluster stitches is only tested.
+That plain stitches keep their places and reach is checked for every round, and the program panics if they don't.
 
-**The command.** The finished diameter is checked on every run. It's proved that:
-- the chart and the instructions are made from one doily, which has just the sizes that you gave and your tolerance, and is within one stitch height of your diameter
-- instructions are only printed once the chart is saved where you asked, and exit code 0 means that both are complete
+**The command.** The finished diameter is checked on every run. Once the options have been read, it's proved that:
+- the chart and the instructions are made from one doily, which has your sizes and tolerance, and is within one dc height of your diameter
+- instructions are only printed once the chart is saved where you asked, and exit code 0 means that both were written without an error
 - the chart isn't saved over the file that standard output was found to be going to
 - if no doily is found, or it can't be worked without clusters as you asked, nothing is saved, no instructions are printed and the exit code is 1
-- measurements outside the limits above, and no others, are refused before any search: a message is given, nothing is saved, no instructions are printed and the exit code is 2
+- measurements that break a limit under "Making a doily", and no others, are refused before any search: a message is given, nothing is saved, no instructions are printed and the exit code is 2
 
-These proofs begin once the options have been read. Reading them and dividing by a count are only tested, and so are the title, which message is given and what it says.
+Reading the options, dividing by a count and refusing a length under 0.1mm or over 10000cm are only tested. So are the title and what each message says.
 
-**The stitches.** For each round, the marks that are laid out for the chart and the steps that are laid out for the instructions are proved to have the same number of each stitch, counting beginning chains and slip stitches. The steps are also proved to slip as far as the first anchor, and to skip just enough to get from each anchor to the next.
+**The stitches.** Each round is turned into a list of marks for the chart, and a list of steps for the instructions. It's proved that:
+- both lists have the same number of each stitch as the round needs, counting beginning chains and slip stitches
+- the steps slip just as far as the first place to work into, and skip just enough to get from each such place to the next
 
-**Only tested.** Turning those marks and steps into SVG and English isn't proved, and nor is the drawing or wording of the foundation ring. They're tested on generated patterns:
-- A test crocheter, who knows only the printed words, works each pattern stitch by stitch. Her anchors, beginnings, joins, levels and measurements are compared with the rules, and with the printed counts, size, gauge and lengths.
+**Only tested.** The proofs stop at those lists. They don't cover the order of the stitches in them, where the marks stand, or the SVG and English that you get, including the ring, the keys and the printed counts and sizes. So it's only tested that those show every round, match each other, and have no cluster if you asked for none. The tests use generated patterns:
+- A test crocheter, who knows only the printed words, works each pattern stitch by stitch. What she makes is compared with the rules, and with the printed counts, size, gauge and lengths.
 - A test reader tells the chart's symbols apart by their shapes. They have to be her stitches, in her order, each standing on the place that she worked it into. The chart has to be to scale, symmetrical, numbered, on its page and true to its key. No number may be painted over a symbol, and a round's beginning chains have to be clear of the posts of the cluster that they lead up to. Other symbols can overlap.
 
-Also only tested: that the search finds a doily, that it has a center and an edging, that stitches can reach their anchors without crowding them, that a title makes its pattern again, that it fits the page if it has an optional size or is without clusters, and that a seed gives the pattern that it always has unless you add `--without-clusters`. Nothing proves that the program can't panic.
+It's also only tested that:
+- the search finds a doily, with a center and an edging
+- the search passes over a fan that's too wide, a figure that leans far and a space that's overcrowded, which isn't judged again without clusters
+- a title makes its pattern again, if you give the same tolerance
+- a title fits the page, if it has an optional size or is without clusters
+- a seed gives the pattern that it always has, unless you add `--without-clusters`
+
+Nothing proves that the program can't panic.
 
 ## The code
 
