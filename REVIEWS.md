@@ -20,3 +20,27 @@ README.md or NOTES.md allows each of these, but they could cost a crocheter some
 4. **May the chart leave a chain floating?** In round 11 of seed 1, a single chain is drawn in a gap of 4.4 chains. Seeds 1 to 100 had a gap of over twice its chains 80 times. The counts are right, but it can look as if chains are missing.
 5. **Should a plain round be judged for its shape again?** With `--diameter 15cm --cluster-width 2.6mm --tolerance 10 --seed 80 --without-clusters`, one round has a fan that the search would have passed over as too wide. That was the only one in 230 designs with measured clusters.
 6. **Should she be told when another seed is unlikely to help?** `--tolerance 1` found nothing for seeds 1 to 100. Nor did `--height 2.4mm --chain 4mm` for seeds 1 to 8, though it's within the limits, and isn't among the cases that README.md warns of. The message suggests another seed in both.
+
+## 2027-01-08, a second review, at 56372d1
+
+**One bug was found.**
+
+### Bug: a size that equals its estimate can give another doily
+- **Input:** `--diameter 8in --width 0.08in --height 0.18in --seed 1 --chart doily.svg`, and then the same with `--sc-height 0.072in` or `--tr-height 0.252in`. Those are exactly 0.4 and 1.4 of the height, which are README.md's estimates.
+- **The right answer:** the same rounds all three times. README.md says "Values equal to the estimates give the same rounds as leaving them out", and so do rule 10 in NOTES.md and the ticket "Fit the doily to my own hand".
+- **What it did:** the first run gave 19 rounds on a ring of 7 chains. With either option it gave 20 rounds on a ring of 10, with exit code 0 and no warning.
+- **How often:** with that `--sc-height`, 99 of seeds 1 to 100 gave other rounds. It happened for 8 of the 20 heights from `1.1in/10` to `3in/10`, in steps of 0.1in. It also happens with a metric swatch: `--diameter 20cm --width 2mm --height 5cm/12 --seed 1` has 21 rounds, or 22 with `--sc-height 2cm/12`.
+
+### What else was tried
+Nothing here went wrong.
+- 2,360 requests at the corners of, and within, the ordinary sizes for which that ticket promises a doily. Each found one in under a second.
+- 832 requests with a dc from 1.05 to 6 times as high as it's wide, or a tolerance from 6% to 99%. Each found a doily.
+- 24 requests at the largest diameter, with sizes at their limits and a tolerance of 8% or 99%. The slowest took 41 s for 668 rounds, and the most memory was about 600 MB. Two, with a dc barely higher than it's wide, found no doily.
+- 1,200 limits that were quoted in refusals, given back as options in mixed units. Each was accepted or refused as its message said.
+- Zero, negative and the largest seeds. Chart names that are 255 bytes long, aren't UTF-8, have wildcards or look like options. A save that was cut short left the old chart as it was, and printed no instructions.
+- 1,100 charts were scanned for symbols that vanish, coincide or reach the title, and for numbers out of order. Six close-ups were looked at in a browser. They show only the gap below.
+
+### For the owner to decide
+The six questions above still stand.
+
+7. **May overlapping symbols hide a stitch?** README.md allows overlaps, but where a round begins they can change what she'd count. With `--diameter 28cm --width 2mm --height 5.5mm --chain 1.5mm --cluster-width 2.3mm --sc-height 1.7mm --tr-height 7.1mm --seed 446`, two of round 8's three slip stitches merge into one dot. With `--diameter 15cm --width 2mm --height 3mm --seed 161`, the number 12 is partly covered, and is nearer the center than 11.
