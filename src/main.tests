@@ -226,16 +226,31 @@ test "if she gave any of the four, the gauge has every size" with scenarios {
   })
 }
 
+// With these sizes added, only the titles and the Gauge line may differ.
+fn expect_same_doily(options: Str, sizes: Str) {
+  first = run_command("{options} --chart a.svg")
+  second = run_command("{options} {sizes} --chart b.svg")
+  expect first.exit_code == 0 and second.exit_code == 0
+  expect first.stdout.lines()[2] == second.stdout.lines()[2]
+  expect first.stdout.lines()[4..] == second.stdout.lines()[4..]
+  expect (read_file("a.svg"), read_file("b.svg")) is (some(one), some(other))
+    and one.cut_text("<g ").1 == other.cut_text("<g ").1
+}
+
 test "values equal to the estimates give the same rounds" with scenarios {
   plain = "--diameter 20cm --width 2.001mm --height 5.003mm --seed {each(1..=3)}"
   estimates = "--chain 2.001mm --cluster-width 2.001mm --sc-height 2.001mm --tr-height 7.004mm"
-  with_tool(() => {
-    first = run_command("{plain} --chart a.svg")
-    second = run_command("{plain} {estimates} --chart b.svg")
-    expect first.exit_code == 0 and first.stdout.lines()[4..] == second.stdout.lines()[4..]
-    expect (read_file("a.svg"), read_file("b.svg")) is (some(one), some(other))
-      and one.cut_text("<g ").1 == other.cut_text("<g ").1
-  })
+  with_tool(() => expect_same_doily(plain, estimates))
+}
+
+test "so do heights that are rounded apart from their estimates" with scenarios {
+  (options, size) = each(
+    ("--diameter 8in --width 0.08in --height 0.18in", "--sc-height 0.072in"),
+    ("--diameter 8in --width 0.08in --height 0.18in", "--tr-height 0.252in"),
+    ("--diameter 4in --width 0.08in --height 1.5in/8", "--tr-height 2.1in/8"),
+    ("--diameter 20cm --width 2mm --height 5cm/12", "--sc-height 2cm/12"),
+  )
+  with_tool(() => expect_same_doily("{options} --seed 1", size))
 }
 
 test "a title's number and measurements make that pattern again" with scenarios {
