@@ -130,5 +130,25 @@ pub fn Gauge.is_as_estimated(self) -> Bool {
     )
 }
 
+// Whether `microns` is under 0.6 from `length / count`. That allows for a size's number being
+// rounded to six places before it's rounded to a micrometer.
+spec fn is_rounded_from(microns: Int, length: Int, count: Int) -> Bool {
+  10 * (microns * count - length).abs() < 6 * count
+}
+
+// Whatever her dc's true height, rounding can't make exactly 0.4 or 1.4 of it a size of her own.
+pub proof fn exact_shares_are_estimates(size: Gauge, length: Int, count: Int) {
+  require count > 0, is_rounded_from(size.height, length, count)
+
+  spec plain = Gauge { width: size.width, height: size.height }
+  claim if size.sc_height is some(given) and is_rounded_from(given, 4 * length, 10 * count) {
+    size.height_of(:single) == plain.height_of(:single)
+  }
+
+  claim if size.tr_height is some(given) and is_rounded_from(given, 14 * length, 10 * count) {
+    size.height_of(:treble) == plain.height_of(:treble)
+  }
+}
+
 // A size in stitch widths.
 pub fn Gauge.in_widths(self, microns: Int) -> F64 { F64(microns) / F64(@width) }

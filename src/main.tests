@@ -253,6 +253,50 @@ test "so do heights that are rounded apart from their estimates" with scenarios 
   with_tool(() => expect_same_doily("{options} --seed 1", size))
 }
 
+type Count = Int where 1 <= it <= 1_000
+
+// How she writes a size down.
+data Swatch { unit: Unit, count: Count }
+
+// A whole number of billionths of an inch can be written exactly in every unit.
+fn Swatch.of(self, billionths: Int) -> Text {
+  length = billionths * @count
+  (digits, places, suffix) = match @unit {
+    :inch => (length, 9, "in")
+    :mm => (254 * length, 10, "mm")
+    :cm => (254 * length, 11, "cm")
+  }
+
+  "{digits / 10.pow(places)}.{(digits % 10.pow(places)).zero_pad(places)}{suffix}/{@count}"
+}
+
+type Microns = Int where 0 <= it <= 500
+type Nanometers = Int where -500 <= it <= 500
+
+// A true length. It's counted from halfway between two micrometers, where rounding is touchiest.
+data Excess { microns: Microns, past_half: Nanometers }
+
+// The result is in billionths of an inch, and divides by 10.
+fn Excess.over(self, least: Int) -> Int {
+  10 * ((1_000 * (least + @microns) + 500 + @past_half) * 1_000 / 254)
+}
+
+test "so does any size that equals its estimate, in any unit and over any count" (
+  wider: Excess,
+  taller: Excess,
+  swatches: [Swatch; 6],
+  seed: Int,
+) with scenarios {
+  set_time_limit(120s)
+  (width, height) = (wider.over(2_000), taller.over(4_500))
+  stitch = "--width {swatches[0].of(width)} --height {swatches[1].of(height)}"
+  sizes = each(
+    "--chain {swatches[2].of(width)} --cluster-width {swatches[3].of(width)}",
+    "--sc-height {swatches[4].of(height * 4 / 10)} --tr-height {swatches[5].of(height * 14 / 10)}",
+  )
+  with_tool(() => expect_same_doily("--diameter 9cm {stitch} --seed {seed}", sizes))
+}
+
 test "a title's number and measurements make that pattern again" with scenarios {
   swatches = "--width 1in/12 --height 2in/11 --chain 2in/27 --cluster-width 5cm/19 --sc-height 1in/13 --tr-height 47mm/7"
   with_tool(() => {

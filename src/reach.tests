@@ -1,21 +1,21 @@
 // Follows README.md's levels through a printed pattern, one stitch at a time.
 import ./composer { Request }
 import ./crocheter { Worked }
-import ./gauge { Gauge }
+import ./gauge { Gauge, Measured }
 import ./hands { Hand }
 import ./instructions
 import ./round { Tolerance }
 
+fn measured_or(given: Measured?, estimate: Int) -> Int {
+  if given is some(height) and (height - estimate).abs() > 2 { height } else { estimate }
+}
+
 // A stitch's height, as she measured it or else as it's estimated.
 fn height_of(place: Str, size: Gauge) -> Int? {
   match place {
-    "sc" => if size.sc_height is some(height) { Int(height) } else { size.height * 4 / 10 }
+    "sc" => measured_or(size.sc_height, size.height * 4 / 10)
     "dc" | "cl" => size.height
-    "tr" | "tr-cl" => if size.tr_height is some(height) {
-      Int(height)
-    } else {
-      size.height * 14 / 10
-    }
+    "tr" | "tr-cl" => measured_or(size.tr_height, size.height * 14 / 10)
     else => none
   }
 }
