@@ -11,14 +11,16 @@
 5. The doily is the size I asked for, or I'm told that there's none. I never get half a pattern.
 6. No stitch is farther above or below the next than one dc height plus the length of the chains between them.
 7. Measurements that are refused get me a reason at once, and nothing is written.
-8. Every round lies flat and is within reach in the sizes that I measured. An estimate only stands in for what I left out.
+8. Every round lies flat and is within reach in the sizes that I measured. An estimate only stands in for what I left out, or for an sc or tr height within 2 micrometers of it.
 9. A title's number and measurements, with the same tolerance, make that pattern again. If it ends with `, without clusters`, it needs `--without-clusters` too.
-10. Without `--without-clusters`, a seed gives exactly the instructions and chart that it gave before there was that option. If `--chain`, `--cluster-width`, `--sc-height` and `--tr-height` are left out too, they're those from before there were any of these. Values equal to the estimates give the same rounds.
+10. Without `--without-clusters`, a seed gives exactly the instructions and chart that it gave before there was that option. If `--chain`, `--cluster-width`, `--sc-height` and `--tr-height` are left out too, they're those from before there were any of these.
 11. With `--without-clusters`, I'm never told to make a cluster, and the chart draws none.
+12. Giving a size that equals its estimate never changes the rounds, in any unit or over any count.
 
 ## Other rules that a crocheter would notice
 - A length is from 0.1 mm to 100 m, and is rounded to a micrometer. The instructions use the diameter's unit.
 - A stitch's size may be a length over a count from 1 to 1000. It's divided before it's rounded, and the range and every limit apply to the result.
+- A number is first rounded to six decimal places. Even so, a `--chain` or `--cluster-width` that equals `--width` gets the same micrometer as the width, in the title too.
 - If the measurements break more than one limit, only the first of these is reported: a length that's unreadable or outside that range, a swap, `--chain`, `--cluster-width`, `--sc-height`, `--tr-height`, and a diameter of over 1500 stitch widths or 1500 chains.
 - The title adds just those of the four that I gave, in that order, each for one stitch and in the unit that I used. If I gave any, the Gauge line has all six sizes.
 - With `--without-clusters`, the title ends with `, without clusters`, even if the design had none.

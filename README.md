@@ -48,7 +48,9 @@ Only `--width` and `--height` are required, but chains make up over half of a do
 
     tmp/main --diameter 30cm --width 2cm/10 --height 5cm/10 --chain 5.1cm/30 --sc-height 2.5cm/10 --chart doily.svg
 
-The title has each size that you gave, for one stitch, as in `ch 0.17cm, sc 0.25cm`. If you gave any of the last four, the Gauge line has all six sizes. Values equal to the estimates give the same rounds as leaving them out.
+The title has each size that you gave, for one stitch, as in `ch 0.17cm, sc 0.25cm`. If you gave any of the last four, the Gauge line has all six sizes.
+
+A size that equals its estimate gives the same rounds as leaving it out, in any unit and over any count. After rounding, an `--sc-height` or `--tr-height` within 2 micrometers of its estimate, inclusive, counts as that estimate in the rounds, the chart and the Gauge line. Each is judged alone, against an estimate that's rounded down to a micrometer. The title still shows what you gave, and the Gauge line still has six sizes.
 
 ## How flatness is estimated
 

@@ -40,24 +40,39 @@ pub Length is Shown {
 pub Length is FromText {
   misfit = "must be a length such as 2.5mm, 30cm or 12in, from 0.1mm to 10000cm"
 
-  fn read(text: Str) -> Length? { read_divided(text, 1) }
+  fn read(text: Str) -> Length? {
+    StitchSize { microns, unit, .. } = try read_divided(text, 1)
+    Length { microns, unit }
+  }
 }
 
 type Count = Int where 1 <= it <= 1_000
 
 // The length is divided before it's rounded, and only the result has to be in range.
-fn read_divided(text: Str, count: Count) -> Length? {
+fn read_divided(text: Str, count: Count) -> StitchSize? {
   unit = try Unit.all.first_where(each => text.ends_with(each.suffix()))
   number = text.trim_suffix(unit.suffix()).trim()
+  in_full = try number.to_float()
 
   // A calculator gives more places than an Amount will read.
-  amount = try (Amount.read(number) else Amount.from_float(try number.to_float(), :half_even))
+  amount = try (Amount.read(number) else Amount.from_float(in_full, :half_even))
   microns = try amount.units.mul_div(unit.microns, 1_000_000 * count, :half_even)
-  Length { microns: try Measured.of(microns), unit }
+  unrounded = in_full * F64(unit.microns) / F64(count)
+  StitchSize { microns: try Measured.of(microns), unit, unrounded }
 }
 
 // The length of one stitch, which she may give as that of a swatch over its count of stitches.
-pub data StitchSize { microns: Measured, unit: Unit }
+pub data StitchSize { microns: Measured, unit: Unit, unrounded: F64 }
+
+// Floats can put two equal lengths this many micrometers apart.
+const float_slack = 1e-7
+
+// A number is rounded to six places before it's rounded to a micrometer. So if one length is
+// written in two ways, they may be rounded apart, which this undoes.
+pub fn StitchSize.rounded_like(self, other: StitchSize) -> StitchSize {
+  is_equal = (@unrounded - other.unrounded).abs() < float_slack
+  if is_equal { StitchSize { ..self, microns: other.microns } } else { self }
+}
 
 pub StitchSize is Shown {
   fn text(self) -> Text { @unit.show_exactly(@microns) }
@@ -69,8 +84,7 @@ pub StitchSize is FromText {
   fn read(text: Str) -> StitchSize? {
     (length, divisor) = text.cut('/')
     count = if divisor is some(digits) { try digits.parse_digits(10) } else { 1 }
-    one = try read_divided(length, try Count.of(count))
-    StitchSize { microns: one.microns, unit: one.unit }
+    read_divided(length, try Count.of(count))
   }
 }
 
@@ -105,15 +119,19 @@ pub fn Gauge.width_of(self, stitch: Stitch) -> Int {
   }
 }
 
+// A height, the double crochet's and the estimate are each rounded, which can put a height this
+// many micrometers from an estimate that it really equals.
+const rounding_slack = 2
+
+fn own_or_estimated(measured: Measured?, estimate: Int) -> Int {
+  if measured is some(own) and (own - estimate).abs() > rounding_slack { own } else { estimate }
+}
+
 pub fn Gauge.height_of(self, stitch: Stitch) -> Int {
   match stitch {
-    :single => if @sc_height is some(measured) { measured } else { @height * 2 / 5 }
+    :single => own_or_estimated(@sc_height, @height * 2 / 5)
     :double | :cluster => @height
-    :treble | :treble_cluster => if @tr_height is some(measured) {
-      measured
-    } else {
-      @height * 7 / 5
-    }
+    :treble | :treble_cluster => own_or_estimated(@tr_height, @height * 7 / 5)
   }
 }
 

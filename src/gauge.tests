@@ -26,8 +26,8 @@ test "a length reads back from its text" (length: Length) {
 }
 
 test "a stitch's size may be a length over a count, and keeps its unit" {
-  expect StitchSize.read("5.1cm/30") == StitchSize { microns: 1_700, unit: :cm }
-  expect StitchSize.read("1in/12") == StitchSize { microns: 2_117, unit: :inch }
+  expect StitchSize.read("5.1cm/30") is some(StitchSize { microns: 1_700, unit: :cm, .. })
+  expect StitchSize.read("1in/12") is some(StitchSize { microns: 2_117, unit: :inch, .. })
   expect StitchSize.read(each("2mm", "2mm/1", "2000 mm/1000"))?.microns == 2_000
 }
 
@@ -50,7 +50,9 @@ test "a count is a whole number from 1 to 1000, and follows the unit" {
 }
 
 test "a stitch's size reads back from its text" (size: StitchSize) {
-  expect StitchSize.read("{size}") == size
+  expect StitchSize.read("{size}") is some(again)
+    and again.microns == size.microns
+    and again.unit == size.unit
 }
 
 test "a size is shown in the crocheter's unit" {
@@ -74,7 +76,21 @@ test "an estimate only stands in for a size that's left out" {
     == [2_000, 5_000, 7_500, 5_000, 7_500]
 }
 
+test "each height counts as its estimate if it's within 2 micrometers, whatever the other is" {
+  (sc_height, single) = each((1_998, 1_998), (1_999, 2_001), (2_003, 2_001), (2_004, 2_004))
+  (tr_height, treble) = each((7_002, 7_002), (7_003, 7_005), (7_007, 7_005), (7_008, 7_008))
+  size = Gauge {
+    width: 2_000,
+    height: 5_004,
+    sc_height: Measured(sc_height),
+    tr_height: Measured(tr_height),
+  }
+
+  expect size.height_of(:single) == single and size.height_of(:treble) == treble
+}
+
 test "an estimate may be outside the range of a measurement" {
   expect Gauge { width: 100, height: 200 }.height_of(:single) == 80
+  expect Gauge { width: 100, height: 245, sc_height: 100 }.height_of(:single) == 98
   expect Gauge { width: 100, height: 100_000_000 }.height_of(:treble) == 140_000_000
 }

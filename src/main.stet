@@ -61,21 +61,21 @@ fn refusal(options: Options) -> LogLine? {
 }
 
 fn width_refusal(option: Str, given: StitchSize?, width: Measured) -> LogLine? {
-  StitchSize { microns, unit } = try given
+  StitchSize { microns, unit, .. } = try given
   (least, most) = (width.ceil_div(2), 2 * width)
   if least <= microns <= most { return none }
   "doily: {option} must be from half of --width ({unit.show_exactly(least)}) to twice it ({unit.show_exactly(most)})"
 }
 
 fn sc_refusal(given: StitchSize?, height: Measured) -> LogLine? {
-  StitchSize { microns, unit } = try given
+  StitchSize { microns, unit, .. } = try given
   least = height.ceil_div(5)
   if least <= microns < height { return none }
   "doily: --sc-height must be at least a fifth of --height ({unit.show_exactly(least)}), and less than it ({unit.show_exactly(height)})"
 }
 
 fn tr_refusal(given: StitchSize?, height: Measured) -> LogLine? {
-  StitchSize { microns, unit } = try given
+  StitchSize { microns, unit, .. } = try given
   if height < microns <= 2 * height { return none }
   "doily: --tr-height must be more than --height ({unit.show_exactly(height)}), and at most twice it ({unit.show_exactly(2 * height)})"
 }
@@ -87,12 +87,17 @@ fn diameter_refusal(diameter: Length, size: Gauge) -> LogLine? {
   "doily: --diameter can be at most {max_stitches_across} {counted}, which is {diameter.unit.show_exactly(limit)} in your stitches; check its unit"
 }
 
+// A chain or a cluster that equals the width has to be rounded as the width was.
+fn Options.chain_size(self) -> StitchSize? { (try @chain).rounded_like(@width) }
+
+fn Options.cluster_size(self) -> StitchSize? { (try @cluster_width).rounded_like(@width) }
+
 fn Options.gauge(self) -> Gauge {
   Gauge {
     width: @width.microns,
     height: @height.microns,
-    chain: @chain?.microns,
-    cluster_width: @cluster_width?.microns,
+    chain: @chain_size()?.microns,
+    cluster_width: @cluster_size()?.microns,
     sc_height: @sc_height?.microns,
     tr_height: @tr_height?.microns,
   }
@@ -102,8 +107,8 @@ fn Options.gauge(self) -> Gauge {
 fn Options.title(self, seed: Int) -> Text {
   var title = "Doily no. {seed}: {@diameter}, in stitches of {@width} by {@height}"
   for (stitch, given) in [
-    ("ch", @chain),
-    ("cl", @cluster_width),
+    ("ch", @chain_size()),
+    ("cl", @cluster_size()),
     ("sc", @sc_height),
     ("tr", @tr_height),
   ] {
@@ -125,14 +130,14 @@ spec fn is_believable(options: Options) -> Bool {
     and (if options.sc_height is some(size) { height <= 5 * size.microns < 5 * height })
     and (if options.tr_height is some(size) { height < size.microns <= 2 * height })
     and options.diameter.microns <= 1500 * width
-    and (if options.chain is some(size) { options.diameter.microns <= 1500 * size.microns })
+    and (if options.chain_size() is some(size) { options.diameter.microns <= 1500 * size.microns })
 }
 
 spec fn is_as_asked(piece: Doily, options: Options) -> Bool {
   piece.gauge.width == options.width.microns
     and piece.gauge.height == options.height.microns
-    and piece.gauge.chain == options.chain?.microns
-    and piece.gauge.cluster_width == options.cluster_width?.microns
+    and piece.gauge.chain == options.chain_size()?.microns
+    and piece.gauge.cluster_width == options.cluster_size()?.microns
     and piece.gauge.sc_height == options.sc_height?.microns
     and piece.gauge.tr_height == options.tr_height?.microns
     and piece.tolerance == options.tolerance

@@ -243,14 +243,38 @@ test "values equal to the estimates give the same rounds" with scenarios {
   with_tool(() => expect_same_doily(plain, estimates))
 }
 
-test "so do heights that are rounded apart from their estimates" with scenarios {
+test "so do sizes that are rounded apart from their estimates" with scenarios {
   (options, size) = each(
     ("--diameter 8in --width 0.08in --height 0.18in", "--sc-height 0.072in"),
     ("--diameter 8in --width 0.08in --height 0.18in", "--tr-height 0.252in"),
     ("--diameter 4in --width 0.08in --height 1.5in/8", "--tr-height 2.1in/8"),
     ("--diameter 20cm --width 2mm --height 5cm/12", "--sc-height 2cm/12"),
+    ("--diameter 8in --width 0.0787598in --height 5mm", "--chain 0.787598in/10"),
+    ("--diameter 9cm --width 2.000499936mm --height 5mm", "--cluster-width 0.07875984in"),
   )
   with_tool(() => expect_same_doily("{options} --seed 1", size))
+}
+
+test "a height near its estimate is the estimate in the gauge, and as given in the title"
+    with scenarios {
+  options = "--diameter 100mm {thread} --seed 1 --tr-height 7.003mm"
+  with_tool(() => {
+    expect_same_doily(options, "--sc-height 1.998mm")
+
+    run = run_command("{options} --sc-height 1.998mm --chart a.svg")
+    expect run.stdout.lines()[0].ends_with(", sc 1.998mm, tr 7.003mm")
+    expect run.stdout.lines()[3].ends_with("of sc 20 mm, and of tr 70.03 mm.")
+  })
+}
+
+test "a chain is only rounded as the width was if it's the same length" with scenarios {
+  (chain, shown) = each(("20.0049892mm/10", "2.001mm"), ("20.004989mm/10", "2mm"))
+  with_tool(() => {
+    run = run_command(
+      "--diameter 9cm --width 0.0787598in --height 5mm --chain {chain} --seed 1 --chart a.svg"
+    )
+    expect run.stdout.lines()[0].ends_with(", ch {shown}")
+  })
 }
 
 type Count = Int where 1 <= it <= 1_000
