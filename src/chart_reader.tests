@@ -199,6 +199,9 @@ pub fn paper(svg: Str) -> Text { between(between(svg, "<rect", ">"), `fill="`, `
 
 fn number_in(tag: Str, attribute: Str) -> F64 { numbers(between(tag, " {attribute}=\"", `"`))[0] }
 
+// How thick the symbols' strokes are.
+pub fn pen(svg: Str) -> F64 { number_in(svg, "stroke-width") }
+
 // Where a round's number is written, and its color.
 pub fn label(svg: Str, round: Int) -> (Point, Text) {
   tags = svg.split_text("<text").filter(tag => tag.contains(">{round}</text>"))

@@ -289,6 +289,26 @@ test "a doily in four sizes of her own is sound" {
   work_through(Request { diameter: 300_000, gauge: size, tolerance: 5, seed: 1 })
 }
 
+test "a round's three slip stitches are three dots, even where a short sc is joined" {
+  size = Gauge {
+    width: 2_000,
+    height: 5_500,
+    chain: 1_500,
+    cluster_width: 2_300,
+    sc_height: 1_700,
+    tr_height: 7_100,
+  }
+
+  (seed, number) = each((446, 8), (145, 10), (197, 8))
+  svg = chart.svg(
+    composer.compose(Request { diameter: 280_000, gauge: size, tolerance: 5, seed }),
+    "",
+  )
+  signs = chart_reader.signs(svg, "round-{number}")
+  expect signs.count(sign => sign.name == "sl st") == 3
+  placement.expect_dots_apart(svg, signs)
+}
+
 // What she makes of each round, from the printed words.
 fn as_worked(piece: Doily) -> List<Worked> {
   var rounds = List<Worked>(), below = List<Text>()

@@ -104,6 +104,17 @@ fn expect_slips(signs: [Sign], below: [Place], first: Place) {
   for at, dot in dots { expect dot.middle().distance(targets[at]) < 0.6 * width }
 }
 
+// Each slip stitch among these is a dot of the usual size, with paper between it and every other.
+pub fn expect_dots_apart(svg: Str, signs: [Sign]) {
+  (dots, pen) = (signs.filter(sign => sign.name == "sl st"), chart_reader.pen(svg))
+  for at, dot in dots {
+    expect dot.ink == 2.6
+    for earlier in dots[..at] {
+      expect dot.middle().distance(earlier.middle()) > dot.ink + pen + 1e-6
+    }
+  }
+}
+
 // The round lies between two circles, whose radii are in stitch widths. Returns its places.
 pub fn expect_round(
   signs: [Sign],
