@@ -147,8 +147,8 @@ fn expect_sound(piece: Doily, request: Request, unit: Unit) {
 
   (lines, sizes) = (text.lines(), hands.sizes(request.gauge))
   var below = List<Text>(), done = 0, radius = F64(piece.ring_chains) * sizes.chain / tau
-  var used = Set<Text>()
-  var charted: List<List<Place>> = [placement.expect_ring(chart_reader.signs(svg, "ring"), sizes)]
+  var used = Set<Text>(), all_signs = chart_reader.signs(svg, "ring")
+  var charted: List<List<Place>> = [placement.expect_ring(all_signs, sizes)]
   for at, line in lines {
     sentence = line.strip_prefix("Rnd {done + 1}: ") else continue
     worked = crocheter.follow(sentence, below)
@@ -157,6 +157,7 @@ fn expect_sound(piece: Doily, request: Request, unit: Unit) {
     expect signs.map(sign => sign.name) == made
     expect_count(lines[at + 1], worked)
     used.extend(made)
+    all_signs.extend(signs)
 
     meant = piece.rounds[done]
     anchors = List
@@ -179,6 +180,7 @@ fn expect_sound(piece: Doily, request: Request, unit: Unit) {
   expect done == piece.rounds.size and done == svg.count("id=\"round-")
   expect_heading(lines, request, radius, done, unit)
   expect_keys(svg, text, used)
+  placement.expect_dots_apart(svg, all_signs)
   placement.expect_fills_page(svg, charted[done])
   placement.expect_symmetrical(charted, piece.ring_chains)
   expect (2.0 * radius - F64(request.diameter)).abs()
@@ -240,6 +242,29 @@ test "so does any hand that she can measure" (
 ) {
   set_time_limit(120s)
   size = hand.gauge()
+  request = Request { diameter: size.height * across, gauge: size, tolerance, seed }
+  work_through(request) catch composer.NothingFits {} {}
+}
+
+type Slightly = Int where 0 <= it <= 15
+
+test "so do the lowest stitches and shortest chains, which crowd the slip stitches most" (
+  above_least: [Slightly; 3],
+  cluster: hands.HalfToTwice,
+  across: StitchesAcross,
+  tolerance: Tolerance,
+  seed: Int,
+) {
+  set_time_limit(120s)
+  size = Hand {
+    width: 2_000,
+    height: 101 + above_least[0],
+    chain: 50 + above_least[1],
+    cluster,
+    single: 20 + above_least[2],
+    treble: none,
+  }.gauge()
+
   request = Request { diameter: size.height * across, gauge: size, tolerance, seed }
   work_through(request) catch composer.NothingFits {} {}
 }
