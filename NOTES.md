@@ -16,6 +16,7 @@
 10. Without `--without-clusters`, a seed gives exactly the instructions and chart that it gave before there was that option. If `--chain`, `--cluster-width`, `--sc-height` and `--tr-height` are left out too, they're those from before there were any of these.
 11. With `--without-clusters`, I'm never told to make a cluster, and the chart draws none.
 12. Giving a size that equals its estimate never changes the rounds, in any unit or over any count.
+13. No two slip stitches' dots touch on the chart, in any sizes. Each keeps its size, and stays beside the place where it's worked.
 
 ## Other rules that a crocheter would notice
 - A length is from 0.1 mm to 100 m, and is rounded to a micrometer. The instructions use the diameter's unit.
@@ -36,5 +37,6 @@
 - A round's printed count takes its beginning chain or cluster as the stitch that it stands for. The chart draws it as it's worked.
 - On the chart, a stitch's foot is nearer to what it's worked into than to any other place in the round before. Posts are lengthened or shortened to get there, so it's their slashes that tell a dc from a tr.
 - The chart's ring, chains, clusters and heights are to scale. An sc is a small cross if every size equals its estimate, and otherwise stands as high as it is. Picots, slip stitches and the key are always one size.
+- If two dots would touch, even at one point, the one that's worked later moves, and nothing else does. It stays within about half a stitch width of its place, unless other dots fill all that room. A picot's own small dot is part of the picot.
 - A round's number goes where there's most room beside its beginning. It's pale and lies under the symbols, so that it never hides one.
 - The chart replaces any file of its name, unless the instructions are being printed to that file, which counts as a wrong option. If no doily is found nothing is written, and if the chart can't be saved no instructions are printed.

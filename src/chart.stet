@@ -1,4 +1,6 @@
 // The symbol chart, as an SVG picture.
+part dots
+
 import markup
 import ./doily { Doily }
 import ./gauge { Gauge }
@@ -79,6 +81,10 @@ fn draw_mark(mark: Mark, size: Gauge) -> Html {
   )
 }
 
+fn draw_dot(dot: Dot) -> Html {
+  draw(:slip, scale * dot.spot.x(), scale * dot.spot.y(), 0.0, 0.0)
+}
+
 // A round's number goes beside the first chain that lifts the hook, wherever there's most room.
 fn draw_numbers(rounds: [List<Mark>], size: Gauge) -> List<Html> {
   var labels = List<Html>(), taken = List<Spot>()
@@ -106,10 +112,20 @@ fn draw_rounds(piece: Doily) -> Html {
     below = rim
   }
 
-  var groups = List<Html>()
+  dots = dots_for(rounds.flat_map(drawn => drawn.filter(mark => mark.symbol == :slip)))
+  var groups = List<Html>(), dots_drawn = 0
   for at, drawn in rounds {
     id = if at == 0 { "ring" } else { "round-{at}" }
-    paths = drawn.map(mark => draw_mark(mark, piece.gauge))
+    var paths = List<Html>()
+    for mark in drawn {
+      if mark.symbol is :slip {
+        paths.push(draw_dot(dots[dots_drawn]))
+        dots_drawn += 1
+      } else {
+        paths.push(draw_mark(mark, piece.gauge))
+      }
+    }
+
     groups.push("<g id=\"{id}\" stroke=\"{ink(at)}\">\n{paths}</g>\n")
   }
 

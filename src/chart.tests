@@ -42,6 +42,35 @@ test "slip stitches can run on past the first repeat of the round before" {
   expect second.count(`class="slip"`) == 2 + 1 + 1 + 1
 }
 
+// A slip stitch straight above the center, whose dot is usually at this radius.
+fn slip_with_dot_at(radius: F64) -> Mark {
+  dot = Spot { angle: 0.0, radius }
+  Mark { symbol: :slip, from: dot.moved(0.0, -0.25), to: dot }
+}
+
+test "a dot moves only if it would touch another, as they're rounded for the picture" {
+  (first, second, moves) = each(
+    (5.0, 5.38, false),
+    (5.004, 5.376, false),
+    (5.0, 5.37, true),
+    (4.996, 5.374, true),
+    (5.0, 5.0, true),
+  )
+  slips = [first, second, 5.8].map(slip_with_dot_at)
+  dots = dots_for(slips)
+  expect dots[0].spot == slips[0].to and dots[2].spot == slips[2].to
+  expect (dots[1].spot != slips[1].to) == moves and dots[1].spot.distance(slips[1].from) < 0.55
+}
+
+test "more dots than fit beside one place spread out around it" {
+  slip = slip_with_dot_at(5.0)
+  dots = dots_for(List.filled(12, slip))
+  for at, dot in dots {
+    expect dot.spot.distance(slip.from) < 1.0
+    expect dots[..at].all(earlier => F64(dot.x - earlier.x).hypot(F64(dot.y - earlier.y)) > 37.0)
+  }
+}
+
 // A stitch width of 2 mm is 10 on the chart.
 fn is_about(drawn: F64, microns: Int) -> Bool { (drawn - F64(microns) / 200.0).abs() < 0.3 }
 

@@ -22,6 +22,12 @@ pub fn Spot.moved(self, along: F64, out: F64) -> Spot {
   Spot { angle: @angle + along / @radius, radius: @radius + out }
 }
 
+// Moves in a straight line, at this angle from straight out.
+pub fn Spot.stepped(self, degrees: Int, distance: F64) -> Spot {
+  step = Spot { angle: @angle + F64(degrees).to_radians(), radius: distance }
+  Spot.on_page(@x() + step.x(), @y() + step.y())
+}
+
 fn Spot.turned(self, angle: F64) -> Spot { Spot { ..self, angle: @angle + angle } }
 
 pub fn Spot.toward(self, other: Spot, share: F64) -> Spot {
@@ -31,7 +37,8 @@ pub fn Spot.toward(self, other: Spot, share: F64) -> Spot {
   }
 }
 
-// A stitch runs from its foot to its top, and a chain from one end to the other.
+// A stitch runs from its foot to its top, and a chain from one end to the other. A slip stitch runs
+// from the place where it's worked to its dot's usual spot.
 pub data Mark { symbol: Symbol, from: Spot, to: Spot }
 
 spec fn count(marks: [Mark], symbol: Symbol) -> Int { marks.count(mark => mark.symbol == symbol) }
@@ -82,7 +89,7 @@ pub fn ring(chains: Chains, size: Gauge) -> List<Mark> {
     symbol: :chain,
     from: Spot { angle: F64(at) * chain / radius, radius },
     to: Spot { angle: F64(at + 1) * chain / radius, radius },
-  }) + [slip_at(Spot { angle: 0.0, radius })]
+  }) + [slip_in(Spot { angle: 0.0, radius }, 0.0, 0.0)]
 }
 
 pub fn Rim.of_ring(chains: Chains, size: Gauge) -> Rim {
@@ -299,12 +306,16 @@ pub fn Rim.new(worked: Round, below: Rim) -> Rim {
   Rim { start: below.start + placement.start, crests: drawn.flat_map(each => each.crests), marks }
 }
 
-fn slip_at(spot: Spot) -> Mark { Mark { symbol: :slip, from: spot, to: spot } }
+fn slip_in(place: Spot, ahead: F64, out: F64) -> Mark {
+  Mark { symbol: :slip, from: place, to: place.moved(ahead, out) }
+}
 
 fn slip_over(crossed: Mark) -> Mark {
-  top = if crossed.symbol is :chain { crossed.at(0.5).moved(0.0, 0.2) } else { crossed.to }
-
-  slip_at(top.moved(0.0, 0.25))
+  if crossed.symbol is :chain {
+    slip_in(crossed.at(0.5), 0.0, 0.45)
+  } else {
+    slip_in(crossed.to, 0.0, 0.25)
+  }
 }
 
 // Slip stitches that travel on from this round's join.
@@ -349,8 +360,13 @@ fn begun_and_joined(plain: [Mark], slips: [Mark], lift: symbols.Lift) -> List<Ma
         + Int(symbol is :slip)
   }
 
-  join = slip_at(plain[0].to.moved(-0.45, 0.3))
+  join = slip_in(plain[0].to, -0.45, 0.3)
   slips + lifted(plain[0], lift) + plain[1..] + [join]
+}
+
+// Only the far end of a slip stitch is drawn.
+fn Mark.inked(self) -> Mark {
+  if @symbol is :slip { Mark { ..self, from: @to } } else { self }
 }
 
 // Roughly how far a spot is from the ink of a mark.
@@ -378,11 +394,10 @@ pub fn spot_for_number(
   taken: [Spot],
   size: Gauge,
 ) -> Spot {
-  nearby = marks.filter(mark => mark.from.distance(center) < 3.0 + mark.from.distance(mark.to))
-  spots = List.filled_by(17, at => {
-    step = Spot { angle: center.angle + F64(60 + 15 * at).to_radians(), radius: 1.0 }
-    Spot.on_page(center.x() + step.x(), center.y() + step.y())
-  })
+  nearby = marks
+    .map(mark => mark.inked())
+    .filter(mark => mark.from.distance(center) < 3.0 + mark.from.distance(mark.to))
+  spots = List.filled_by(17, at => center.stepped(60 + 15 * at, 1.0))
 
   spots.max_by(spot => {
     spacing = taken.map(other => spot.distance(other)).min() else number_spacing

@@ -334,6 +334,11 @@ test "a round's three slip stitches are three dots, even where a short sc is joi
   placement.expect_dots_apart(svg, signs)
 }
 
+test "slip stitches over a bunched chain each find room beside their places" {
+  size = Gauge { width: 2_000, height: 2_112, chain: 1_000, cluster_width: 4_000, tr_height: 2_113 }
+  work_through(Request { diameter: 78_144, gauge: size, tolerance: 99, seed: 511 })
+}
+
 // What she makes of each round, from the printed words.
 fn as_worked(piece: Doily) -> List<Worked> {
   var rounds = List<Worked>(), below = List<Text>()
