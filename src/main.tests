@@ -342,6 +342,23 @@ test "a title's number and measurements make that pattern again" with scenarios 
   })
 }
 
+test "both titles add a tolerance that isn't 5, after her sizes" with scenarios {
+  (options, ending) = each(
+    ("--tolerance 4", ", tolerance 4"),
+    ("--tolerance 5", ""),
+    (
+      "--without-clusters --tolerance 6 --tr-height 7.5mm",
+      ", tr 7.5mm, tolerance 6, without clusters",
+    ),
+  )
+  title = "Doily no. 1: 20cm, in stitches of 2mm by 5mm{ending}"
+  with_tool(() => {
+    run = run_command("--diameter 20cm {thread} --seed 1 {options} --chart a.svg")
+    expect run.exit_code == 0 and run.stdout.lines()[0] == title
+    expect read_file("a.svg") is some(picture) and picture.count(">{title}<") == 2
+  })
+}
+
 test "a size that's out of proportion is refused, with its limits" with scenarios {
   (option, sizes, limits) = each(
     ("--chain", ["0.999mm", "4.001mm"], "from half of --width (1mm) to twice it (4mm)"),
