@@ -247,6 +247,9 @@ table advance(character: u8) -> F64 {
   else                                   => 0.65
 }
 
+// The words at the top of the page.
+pub fn heading(svg: Str) -> Text { between(between(svg, "<text", "</text>"), ">", "<") }
+
 // How much of the page's width the title takes up. It's centered on the page.
 pub fn title_share(svg: Str) -> F64 {
   width = numbers(between(svg, `viewBox="`, `"`))[2]

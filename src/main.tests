@@ -2,6 +2,7 @@
 import server/scenarios { read_file, run_command }
 import ./chart_reader
 import ./gauge { Measured, Unit }
+import ./hands { Hand }
 
 fn with_tool(scene: fn()) {
   scenarios.run(main, autostart: false, files: [("old.svg", "old")], scene)
@@ -321,24 +322,86 @@ test "so does any size that equals its estimate, in any unit and over any count"
   with_tool(() => expect_same_doily("--diameter 9cm {stitch} --seed {seed}", sizes))
 }
 
+const title_words: List<(Text, Text)> = [
+  ("Doily no.", "seed"),
+  (":", "diameter"),
+  (", in stitches of", "width"),
+  (" by", "height"),
+  (", ch", "chain"),
+  (", cl", "cluster-width"),
+  (", sc", "sc-height"),
+  (", tr", "tr-height"),
+  (", tolerance", "tolerance"),
+  (", without clusters", "without-clusters"),
+]
+
+// The options that she'd type, with only this title to go by.
+fn options_in(title: Str) -> Text {
+  var options = "{title}"
+  for (words, name) in title_words { options = options.replace(words, " --{name}") }
+  options.trim()
+}
+
 test "a title's number and measurements make that pattern again" with scenarios {
   swatches = "--width 1in/12 --height 2in/11 --chain 2in/27 --cluster-width 5cm/19 --sc-height 1in/13 --tr-height 47mm/7"
   with_tool(() => {
     first = run_command("--diameter 6in {swatches} --chart a.svg")
-    var again = first.stdout.lines()[0].replace("Doily no.", "--seed").replace(":", " --diameter")
-    for (words, option) in [
-      (", in stitches of", "width"),
-      (" by", "height"),
-      (", ch", "chain"),
-      (", cl", "cluster-width"),
-      (", sc", "sc-height"),
-      (", tr", "tr-height"),
-    ] {
-      again = again.replace(words, " --{option}")
-    }
-
-    expect first.exit_code == 0 and run_command("{again} --chart b.svg") == first
+    expect first.exit_code == 0
+    expect run_command("{options_in(first.stdout.lines()[0])} --chart b.svg") == first
     expect read_file("a.svg") == read_file("b.svg")
+  })
+}
+
+test "whatever she asked for, the chart's title fits its page and is enough to make it again" (
+  hand: Hand,
+  swatches: [Swatch; 6],
+  unit: Unit,
+  tolerance: Tolerance?,
+  without_clusters: Bool,
+  seed: Int?,
+) with scenarios {
+  set_time_limit(120s)
+  size = hand.gauge()
+  var options = "--diameter {Length { microns: Measured(16 * size.height), unit }}"
+  names = ["width", "height", "chain", "cluster-width", "sc-height", "tr-height"]
+  for at, given in [
+    some(size.width),
+    some(size.height),
+    size.chain,
+    size.cluster_width,
+    size.sc_height,
+    size.tr_height,
+  ] {
+    if given is some(microns) {
+      options.add(" --{names[at]} {swatches[at].of(microns * 10_000_000 / 254)}")
+    }
+  }
+
+  if tolerance is some(percent) { options.add(" --tolerance {percent}") }
+  if without_clusters { options.add(" --without-clusters") }
+  if seed is some(number) { options.add(" --seed {number}") }
+
+  with_tool(() => {
+    first = run_command("{options} --chart a.svg")
+    if first.exit_code == 1 { return }
+
+    picture = read_file("a.svg") else panic("it's saved")
+    title = chart_reader.heading(picture)
+    expect run_command("{options_in(title)} --chart b.svg") == first
+    expect read_file("b.svg") == picture
+
+    // A title that ends at the height is never shrunk.
+    if title.count(",") > 1 { expect chart_reader.title_share(picture) < 0.96 }
+  })
+}
+
+test "every option that shapes a pattern has its words in a title" with scenarios {
+  with_tool(() => {
+    help = run_command("--help").stdout
+    listed = help.lines()
+      .filter_map(line => line.trim().strip_prefix("--").map(rest => "{rest.cut(' ').0}"))
+    expect listed.filter(name => name != "chart").sorted()
+      == title_words.map(entry => entry.1).sorted()
   })
 }
 
