@@ -12,8 +12,8 @@
 6. No stitch is farther above or below the next than one dc height plus the length of the chains between them.
 7. Measurements that are refused get me a reason at once, and nothing is written.
 8. Every round lies flat and is within reach in the sizes that I measured. An estimate only stands in for what I left out, or for an sc or tr height within 2 micrometers of it.
-9. A title's number and measurements, with the same tolerance, make that pattern again. If it ends with `, without clusters`, it needs `--without-clusters` too.
-10. Without `--without-clusters`, a seed gives exactly the instructions and chart that it gave before there was that option. If `--chain`, `--cluster-width`, `--sc-height` and `--tr-height` are left out too, they're those from before there were any of these.
+9. The title alone is enough to make its pattern again.
+10. Without `--without-clusters`, a seed gives exactly the instructions and chart that it gave before there was that option. If `--chain`, `--cluster-width`, `--sc-height` and `--tr-height` are left out too, they're those from before there were any of these. The only exceptions are a size that counts as its estimate (rules 8 and 12), a tolerance in the title (rule 9) and dots that would touch (rule 13).
 11. With `--without-clusters`, I'm never told to make a cluster, and the chart draws none.
 12. Giving a size that equals its estimate never changes the rounds, in any unit or over any count.
 13. No two slip stitches' dots touch on the chart, in any sizes. Each keeps its size, and stays beside the place where it's worked.
@@ -25,7 +25,7 @@
 - If the measurements break more than one limit, only the first of these is reported: a length that's unreadable or outside that range, a swap, `--chain`, `--cluster-width`, `--sc-height`, `--tr-height`, and a diameter of over 1500 stitch widths or 1500 chains.
 - The title adds just those of the four that I gave, in that order, each for one stitch and in the unit that I used. If I gave any, the Gauge line has all six sizes.
 - With `--without-clusters`, the title ends with `, without clusters`, even if the design had none.
-- With that option or any of the four sizes, the chart's title is made small enough to fit the page. No other title is ever shrunk.
+- With that option, any of the four sizes or a tolerance that isn't 5, the chart's title is made small enough to fit the page. No other title is ever shrunk.
 - `--without-clusters` gives the design that I'd get without it, with a dc for each cl and a tr for each tr-cl. Beginnings, joins, skips, counts, lengths and both keys are those of the plain stitches.
 - If a round would then ruffle or cup, I'm told which, nothing is written and the exit code is 1.
 - The diameter leaves out the picots.

@@ -8,11 +8,13 @@ Build it with `stet build`, which writes tmp/main. Then measure the width and he
 
     tmp/main --diameter 20cm --width 2mm --height 5mm --chart doily.svg > doily.txt
 
-Lengths are in `mm`, `cm` or `in`. Each run makes a new design, and puts its number in the title. To make one again, give that number as `--seed`, with the same measurements and tolerance:
+Lengths are in `mm`, `cm` or `in`. Each run makes a new design, and puts its number in the title. To make one again, give that number as `--seed`, with the rest of what the title says:
 
     tmp/main --diameter 8in --width 2mm --height 5mm --seed 7 --tolerance 4 --chart doily.svg
 
-`--tolerance` is how far a round's length may be from its circle's, in percent, and is 5 by default. The chart is read counterclockwise, and its rounds alternate in color.
+`--tolerance` is how far a round's length may be from its circle's, in percent, and is 5 by default. If it isn't 5, the title adds it after your sizes, as in `, tolerance 4`.
+
+The chart is read counterclockwise, and its rounds alternate in color.
 
 These limits compare lengths after dividing, and rounding to a micrometer:
 - `--height` has to be more than `--width`, since a real dc is taller than it's wide. Otherwise you're told that they may be swapped.
@@ -118,8 +120,8 @@ Reading the options, dividing by a count and refusing a length under 0.1mm or ov
 It's also only tested that:
 - the search finds a doily, with a center and an edging
 - the search passes over a fan that's too wide, a figure that leans far and a space that's overcrowded, which isn't judged again without clusters
-- a title makes its pattern again, if you give the same tolerance
-- a title fits the page, if it has an optional size or is without clusters
+- a title alone makes its pattern again
+- a title fits the page, if it has an optional size or a tolerance, or is without clusters
 - a seed gives the pattern that it always has, unless you add `--without-clusters`
 
 Nothing proves that the program can't panic.

@@ -9,6 +9,9 @@ import ./instructions
 import ./plain
 import ./round { Tolerance }
 
+// A title that has no tolerance stands for this one.
+const usual_tolerance = 5
+
 // Composes a crochet doily that lies flat. Saves its symbol chart, and prints its instructions.
 // Give each length a unit, as in 2.5mm, 30cm or 12in.
 // A stitch's size may be a length over a count, as in 5.1cm/30 for 30 stitches in 5.1cm.
@@ -23,7 +26,7 @@ data Options {
   without_clusters: Bool,  // work the same design with a dc or a tr in place of each cluster
   chart: cli.File,  // where to save the chart, as SVG
   seed: Int?,  // which design to make; a new one each time if you leave this out
-  tolerance: Tolerance = 5,  // how far a round's length may be from its circle's
+  tolerance: Tolerance = usual_tolerance,  // how far a round's length may be from its circle's
 }
 
 Options is cli.Cli {
@@ -103,7 +106,7 @@ fn Options.gauge(self) -> Gauge {
   }
 }
 
-// It has every measurement that she gave, so that she can make the pattern again.
+// It has every option that shapes the pattern, so that she can make that again from it alone.
 fn Options.title(self, seed: Int) -> Text {
   var title = "Doily no. {seed}: {@diameter}, in stitches of {@width} by {@height}"
   for (stitch, given) in [
@@ -115,12 +118,15 @@ fn Options.title(self, seed: Int) -> Text {
     if given is some(size) { title.add(", {stitch} {size}") }
   }
 
+  if @tolerance != usual_tolerance { title.add(", tolerance {@tolerance}") }
   if @without_clusters { title.add(", without clusters") }
   title
 }
 
 // A chart with none of these options has to stay as it always was, however long its title.
-fn Options.may_shrink_title(self) -> Bool { @without_clusters or @gauge().is_detailed() }
+fn Options.may_shrink_title(self) -> Bool {
+  @without_clusters or @gauge().is_detailed() or @tolerance != usual_tolerance
+}
 
 spec fn is_believable(options: Options) -> Bool {
   (width, height) = (options.width.microns, options.height.microns)

@@ -514,15 +514,21 @@ test "the number in a title without clusters makes the same doily again" with sc
   })
 }
 
-test "a long title fits the page without clusters or in her sizes, and no other is shrunk"
-    with scenarios {
-  option =
-    each("--without-clusters", "--chain 0.08335in", "--without-clusters --chain 0.08335in", "")
+test "a long title fits the page if an option adds to it, and no other is shrunk" with scenarios {
+  option = each(
+    "--without-clusters",
+    "--chain 0.08335in",
+    "--without-clusters --chain 0.08335in",
+    "--tolerance 4",
+    "--tolerance 99",
+    "--tolerance 5",
+    "",
+  )
   long = "--diameter 3.93701in --width 0.08335in --height 0.19685in --seed -9223372036854775808"
   with_tool(() => {
     expect run_command("{long} {option} --chart a.svg").exit_code == 0
     picture = read_file("a.svg") else panic("it's saved")
-    if option == "" {
+    if option is "" | "--tolerance 5" {
       expect picture.contains(`font-size="24"`)
     } else {
       expect 0.6 < chart_reader.title_share(picture) < 0.96

@@ -1,7 +1,8 @@
 #!/bin/sh
 # She may be partway through a doily, so a seed has to go on giving the same chart and instructions.
 # Each checksum is of both, from before chains, clusters, sc and tr could be measured. Those that use
-# such sizes are from before --without-clusters.
+# such sizes are from before --without-clusters. Where there's a tolerance, the titles have since
+# gained it.
 set -eu
 
 while read -r checksum options; do
@@ -12,12 +13,12 @@ while read -r checksum options; do
   fi
 done <<END
 1624224557 --diameter 30cm --width 2mm --height 5mm --seed 1
-3983246084 --diameter 8in --width 2mm --height 5mm --seed 7 --tolerance 4
+3145013310 --diameter 8in --width 2mm --height 5mm --seed 7 --tolerance 4
 4106634487 --diameter 60cm --width 1.3mm --height 2mm --seed 26
 3566334564 --diameter 37cm --width 1.301mm --height 4.103mm --seed 3
 3558491562 --diameter 15cm --width 5mm --height 9mm --seed 8
-2581359979 --diameter 25cm --width 5mm --height 6mm --seed 2 --tolerance 99
-1772873286 --diameter 40cm --width 2mm --height 13.14mm --seed 181 --tolerance 30
+2054992689 --diameter 25cm --width 5mm --height 6mm --seed 2 --tolerance 99
+1395814585 --diameter 40cm --width 2mm --height 13.14mm --seed 181 --tolerance 30
 417923686 --diameter 11.81102in --width 0.08335in --height 0.19685in --seed -9223372036854775808
 1971166381 --diameter 30cm --width 2mm --height 5mm --chain 1.7mm --cluster-width 2.6mm --sc-height 2.5mm --tr-height 7.5mm --seed 1
 517632266 --diameter 8in --width 1in/12 --height 5cm/10 --chain 5.1cm/30 --seed 7
