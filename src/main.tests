@@ -86,6 +86,21 @@ test "if nothing fits, the advice leads toward a size that does" with scenarios 
   })
 }
 
+const too_tight = "doily: found no flat doily of that size in those stitches; your --tolerance may be too tight, so try 5 or more\n"
+const plain_advice = "; leave out --cluster-width for a design that suits plain stitches; other seeds are often refused too\n"
+
+test "she isn't sent to another seed where hardly any would do" with scenarios {
+  (options, ending) = each(
+    ("--tolerance 1", too_tight),
+    ("--cluster-width 2.6cm/10 --without-clusters", plain_advice),
+  )
+  with_tool(() => {
+    run = run_command("--diameter 20cm {thread} {options} --seed 1 --chart new.svg")
+    expect run.exit_code == 1 and run.stdout == "" and read_file("new.svg") is none
+    expect run.stderr.ends_with(ending)
+  })
+}
+
 test "a wrong option is named" with scenarios {
   (arguments, option) = each(
     ("--diameter 30", "--diameter"),
