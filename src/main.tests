@@ -101,6 +101,36 @@ test "she isn't sent to another seed where hardly any would do" with scenarios {
   })
 }
 
+test "whenever nothing fits, a tolerance under 5 is blamed, and no other" with scenarios {
+  set_time_limit(120s)
+  others = each("", her_hand, "--without-clusters", "{her_hand} --without-clusters")
+  usual = "doily: found no flat doily of that size in those stitches; check the measurements, or try a larger or smaller --diameter, a wider --tolerance or another --seed\n"
+  with_tool(() => {
+    for tolerance in 1..=99 {
+      run = run_command("--diameter 1mm {thread} {others} --tolerance {tolerance} --chart old.svg")
+      expect run.exit_code == 1 and run.stdout == "" and read_file("old.svg") == "old"
+      expect run.stderr == if tolerance < 5 { too_tight } else { usual }
+    }
+  })
+}
+
+test "whenever a design needs its clusters, the advice gets her a doily without them" (
+  percent: hands.HalfToTwice,
+  seed: Int,
+) with scenarios {
+  set_time_limit(120s)
+  options = "--diameter 10cm {thread} --without-clusters --seed {seed} --chart a.svg"
+  with_tool(() => {
+    run = run_command("{options} --cluster-width {2 * percent}mm/100")
+    if run.exit_code == 0 { return }
+
+    expect run.exit_code == 1
+      and run.stderr.ends_with(plain_advice)
+      and not run.stderr.contains("--seed")
+    expect run_command(options).exit_code == 0
+  })
+}
+
 test "a wrong option is named" with scenarios {
   (arguments, option) = each(
     ("--diameter 30", "--diameter"),
