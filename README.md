@@ -23,7 +23,7 @@ These limits compare lengths after dividing, and rounding to a micrometer:
 - `--tr-height` has to be more than `--height`, and at most twice it.
 - `--diameter` can be at most 1500 stitch widths or 1500 chains, whichever is less. That's 300cm if both are 2mm.
 
-It exits with 1 if it finds no doily, 2 for a wrong option or a measurement outside those limits, and 3 if it can't write. It may find none for a doily under about fifteen stitch heights across or over about 200 rounds, or for a tolerance under 5%.
+It exits with 1 if it finds no doily, 2 for a wrong option or a measurement outside those limits, and 3 if it can't write. It may find none for a doily under about fifteen stitch heights across or over about 200 rounds, or for a tolerance under 5%. Whenever it finds none at such a tolerance, it tells you to try 5 or more.
 
 ## Working it without clusters
 
@@ -33,7 +33,7 @@ Add `--without-clusters` to get the same design with a dc in place of each cl, a
 
 The ring, the chains between stitches, the picots and the places that you work into stay as they are. The title ends with `, without clusters`, so give the option again to remake that pattern.
 
-If your `--cluster-width` differs from your `--width`, plain stitches change a round's length. That often takes it outside the tolerance, and then you're told which round, nothing is written and the exit code is 1. Leave out `--cluster-width` for another design that suits plain stitches, or try another seed.
+If your `--cluster-width` differs from your `--width`, plain stitches change a round's length. That often takes it outside the tolerance, and then you're told which round, nothing is written and the exit code is 1. Leave out `--cluster-width` for a design that suits plain stitches. Other seeds are often refused too: in the sizes above, 95 of 100 are with `--cluster-width 2.6cm/10`.
 
 ## Measuring your own hand
 

@@ -128,6 +128,15 @@ fn Options.may_shrink_title(self) -> Bool {
   @without_clusters or @gauge().is_detailed() or @tolerance != usual_tolerance
 }
 
+// The advice when the search finds nothing. At a tight tolerance, no seed may find anything.
+fn what_to_try(tolerance: Tolerance) -> LogLine {
+  if tolerance < usual_tolerance {
+    "your --tolerance may be too tight, so try {usual_tolerance} or more"
+  } else {
+    "check the measurements, or try a larger or smaller --diameter, a wider --tolerance or another --seed"
+  }
+}
+
 spec fn is_believable(options: Options) -> Bool {
   (width, height) = (options.width.microns, options.height.microns)
   width < height
@@ -236,7 +245,7 @@ fn main() -> u8 {
   var piece = composer.compose(request) catch _ {
     return io.report(
       1,
-      "doily: found no flat doily of that size in those stitches; check the measurements, or try a larger or smaller --diameter, a wider --tolerance or another --seed",
+      "doily: found no flat doily of that size in those stitches; {what_to_try(options.tolerance)}",
     )
   }
 
@@ -244,7 +253,7 @@ fn main() -> u8 {
     piece = piece.without_clusters() catch e {
       return io.report(
         1,
-        "doily: found no flat doily without clusters: round {e.round_number} of design no. {request.seed} would be outside the tolerance, since your dc isn't the same width as your clusters; leave out --cluster-width for a design that suits plain stitches, or try another --seed",
+        "doily: found no flat doily without clusters: round {e.round_number} of design no. {request.seed} would be outside the tolerance, since your dc isn't the same width as your clusters; leave out --cluster-width for a design that suits plain stitches; other seeds are often refused too",
       )
     }
   }

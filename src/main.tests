@@ -73,19 +73,6 @@ test "if nothing fits, nothing is written" with scenarios {
   })
 }
 
-test "if nothing fits, the advice leads toward a size that does" with scenarios {
-  set_time_limit(120s)
-  centimeters = each(1, 2, 100, 300)
-  with_tool(() => {
-    options = "{thread} --tolerance 2 --seed 1 --chart a.svg"
-    expect run_command("--diameter 10cm {options}").exit_code == 0
-
-    run = run_command("--diameter {centimeters}cm {options}")
-    expect run.exit_code == 1
-      and run.stderr.contains(if centimeters < 10 { "larger" } else { "smaller" })
-  })
-}
-
 const too_tight = "doily: found no flat doily of that size in those stitches; your --tolerance may be too tight, so try 5 or more\n"
 const plain_advice = "; leave out --cluster-width for a design that suits plain stitches; other seeds are often refused too\n"
 
@@ -111,6 +98,19 @@ test "whenever nothing fits, a tolerance under 5 is blamed, and no other" with s
       expect run.exit_code == 1 and run.stdout == "" and read_file("old.svg") == "old"
       expect run.stderr == if tolerance < 5 { too_tight } else { usual }
     }
+  })
+}
+
+test "a tight tolerance is blamed whether the doily is too small for it or too large"
+    with scenarios {
+  set_time_limit(120s)
+  centimeters = each(1, 2, 100, 300)
+  with_tool(() => {
+    options = "{thread} --tolerance 2 --seed 1 --chart a.svg"
+    expect run_command("--diameter 10cm {options}").exit_code == 0
+
+    run = run_command("--diameter {centimeters}cm {options}")
+    expect run.exit_code == 1 and run.stderr == too_tight
   })
 }
 
