@@ -1,7 +1,7 @@
 # Notes
 
 ## Open questions about the spec
-- What should `--without-clusters` give if the design only lies flat with its clusters? Where `--cluster-width` differs from `--width`, plain stitches change a round's length, and the ticket keeps the chains as they are. Rules 3 and 8 come first, so if that takes a round outside the tolerance, there's no doily. Refitting the chains, or searching for another design, would give one, but not the design that I chose.
+- May any long title be shrunk? One that ends at the height never is, since rule 10 keeps that chart as it was. With a seed of many digits and sizes to five places, it can run off the page, though it's whole in the SVG's `<title>`.
 
 ## Rules that must always hold
 1. Every round comes out even: a whole number of repeats takes me exactly once around.
@@ -23,11 +23,12 @@
 - A stitch's size may be a length over a count from 1 to 1000. It's divided before it's rounded, and the range and every limit apply to the result.
 - A number is first rounded to six decimal places. Even so, a `--chain` or `--cluster-width` that equals `--width` gets the same micrometer as the width, in the title too.
 - If the measurements break more than one limit, only the first of these is reported: a length that's unreadable or outside that range, a swap, `--chain`, `--cluster-width`, `--sc-height`, `--tr-height`, and a diameter of over 1500 stitch widths or 1500 chains.
+- The limits apply to a size as I gave it, even if it then counts as its estimate.
 - The title adds just those of the four that I gave, in that order, each for one stitch and in the unit that I used. If I gave any, the Gauge line has all six sizes.
 - With `--without-clusters`, the title ends with `, without clusters`, even if the design had none.
 - With that option, any of the four sizes or a tolerance that isn't 5, the chart's title is made small enough to fit the page. No other title is ever shrunk.
 - `--without-clusters` gives the design that I'd get without it, with a dc for each cl and a tr for each tr-cl. Beginnings, joins, skips, counts, lengths and both keys are those of the plain stitches.
-- If a round would then ruffle or cup, I'm told which, nothing is written and the exit code is 1.
+- If a round would then ruffle or cup, I'm told which, nothing is written and the exit code is 1. Its chains aren't refitted, and no other design is tried.
 - The diameter leaves out the picots.
 - A doily has a chain ring, a center round and a scalloped edging at least. Only the edging has picots.
 - The whole design repeats at least five times, and is the same in a mirror, so a left-handed crocheter can use the same instructions.

@@ -14,7 +14,7 @@ Lengths are in `mm`, `cm` or `in`. Each run makes a new design, and puts its num
 
 `--tolerance` is how far a round's length may be from its circle's, in percent, and is 5 by default. If it isn't 5, the title adds it after your sizes, as in `, tolerance 4`.
 
-The chart is read counterclockwise, and its rounds alternate in color.
+The chart is read counterclockwise, and its rounds alternate in color. Each slip stitch is a dot of its own, beside the place where it's worked. Chains may not fill their gap, so count them, and don't go by the gap's length.
 
 These limits compare lengths after dividing, and rounding to a micrometer:
 - `--height` has to be more than `--width`, since a real dc is taller than it's wide. Otherwise you're told that they may be swapped.
@@ -77,11 +77,15 @@ A round of the right length may still pucker if it drops farther than its thread
 - A space's level is midway between those of the stitches at its ends. If either end is an sc, it's at least that sc's level plus 0.3 of its chains' length.
 - Picots are ignored, and sizes are rounded down to a micrometer.
 
-The levels of a stitch and the next may differ by at most one dc height, since a stitch can lean, plus the length of the chains between them. So on level ground, a tr that's over a dc taller than your sc needs a chain beside it. A round that needs more is rejected, at any tolerance. This limit is an estimate too, which only thread could settle. Levels play no part in lengths, circles or the diameter.
+The levels of a stitch and the next may differ by at most one dc height, since a stitch can lean, plus the length of the chains between them. So on level ground, a tr that's over a dc taller than your sc needs a chain beside it. A round that needs more is rejected, at any tolerance. This limit is an estimate too, which only thread could settle.
+
+Levels play no part in lengths, circles or the diameter. A round's circle counts its highest part in full, even if that stands on a low place, so the two estimates can drift apart, and only thread could settle which is right. By its levels, seed 81 at 20cm in stitches of 2mm by 5mm is 18.4 cm across, not 19.5 cm, and its edging is 9% too long. So a doily may need stretching as it dries.
 
 ## What's proved, and what's tested
 
-"Flat", "within reach" and the diameter all mean by the estimates above, in the sizes that you measured. No proof says how real thread will lie.
+"Flat", "within reach" and the diameter all mean by the estimates above, in the sizes that you measured, with the estimate for an sc or tr height within 2 micrometers of it. No proof says how real thread will lie.
+
+**Sizes that equal their estimates.** It's proved that exactly 0.4 or 1.4 of any dc height counts as the estimate, once both are rounded to a micrometer. That the search and the chart then give the same doily is only tested, and so is the same for a chain or a cluster that equals the width.
 
 **The rounds.** Every round is checked as it's added. It's proved that no round gets into a doily unless:
 - its repeats go around the round before a whole number of times
@@ -105,7 +109,7 @@ That plain stitches keep their places and reach is checked for every round, and 
 - if no doily is found, or it can't be worked without clusters as you asked, nothing is saved, no instructions are printed and the exit code is 1
 - measurements that break a limit under "Making a doily", and no others, are refused before any search: a message is given, nothing is saved, no instructions are printed and the exit code is 2
 
-Reading the options, dividing by a count and refusing a length under 0.1mm or over 10000cm are only tested. So are the title and what each message says.
+Reading the options, dividing by a count, rounding and refusing a length under 0.1mm or over 10000cm are only tested. So are the title and what each message says.
 
 **The stitches.** Each round is turned into a list of marks for the chart, and a list of steps for the instructions. It's proved that:
 - both lists have the same number of each stitch as the round needs, counting beginning chains and slip stitches
