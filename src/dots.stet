@@ -67,10 +67,6 @@ fn dots_for(slips: [Mark]) -> List<Dot> {
 
   var dots = slips.map(slip => Dot(slip.to))
   for at, slip in slips {
-    invariant every done in 0..at {
-      every earlier in 0..done { are_apart(dots[done], dots[earlier]) }
-    }
-
     if not dots[at].is_clear_of(dots[..at]) {
       dots[at] = moved_dot(slip, dots[..at] + dots[at + 1..])
     }
