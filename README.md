@@ -117,7 +117,7 @@ Reading the options, dividing by a count, rounding and refusing a length under 0
 
 **The slip stitches.** It's proved that each slip stitch that's laid out gets a dot, and that no two of those dots touch. Collecting them from the rounds and drawing the dots at those spots are only tested, and so is that each stays beside its place, and only moves if it would touch another.
 
-**Only tested.** The proofs stop at those lists. They don't cover the order of the stitches in them, where the other marks stand, or the SVG and English that you get, including the ring, the keys and the printed counts and sizes. So it's only tested that those show every round, match each other, and have no cluster if you asked for none. The tests use generated patterns:
+**Only tested.** The proofs stop at those lists and dots. They don't cover the order of the stitches in the lists, where the other marks stand, or the SVG and English that you get, including the ring, the keys and the printed counts and sizes. So it's only tested that those show every round, match each other, and have no cluster if you asked for none. The tests use generated patterns:
 - A test crocheter, who knows only the printed words, works each pattern stitch by stitch. What she makes is compared with the rules, and with the printed counts, size, gauge and lengths.
 - A test reader tells the chart's symbols apart by their shapes. They have to be her stitches, in her order, each standing on the place that she worked it into. The chart has to be to scale, symmetrical, numbered, on its page and true to its key. No number may be painted over a symbol, and a round's beginning chains have to be clear of the posts of the cluster that they lead up to. No two slip stitches may touch. Other symbols can overlap, and numbers can be crowded.
 
