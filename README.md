@@ -14,6 +14,8 @@ Lengths are in `mm`, `cm` or `in`. Each run makes a new design, and puts its num
 
 `--tolerance` is how far a round's length may be from its circle's, in percent, and is 5 by default. If it isn't 5, the title adds it after your sizes, as in `, tolerance 4`.
 
+A title that goes on after the height is shrunk to fit the chart's page. One that ends at the height never is, so a very long one can run off the page.
+
 The chart is read counterclockwise, and its rounds alternate in color. Each slip stitch is a dot of its own, beside the place where it's worked. Chains may not fill their gap, so count them, and don't go by the gap's length.
 
 These limits compare lengths after dividing, and rounding to a micrometer:
