@@ -1,8 +1,6 @@
 #!/bin/sh
-# She may be partway through a doily, so a seed has to go on giving the same chart and instructions.
-# Each checksum is of both, from before chains, clusters, sc and tr could be measured. Those that use
-# such sizes are from before --without-clusters. Where there's a tolerance, the titles have since
-# gained it.
+# She may be partway through a doily, so a title has to go on giving the same pattern.
+# Each checksum is of a chart followed by its instructions.
 set -eu
 
 while read -r checksum options; do
