@@ -144,6 +144,32 @@ test "a wrong option is named" with scenarios {
   })
 }
 
+test "a chart that can't be saved, or an option that can't be read, gets its exact message"
+    with scenarios {
+  (options, exit_code, message) = each(
+    (
+      "--diameter 8cm --chart missing/doily.svg",
+      3,
+      `couldn't save the chart: "missing/doily.svg": no such file or folder`,
+    ),
+    (
+      "--diameter 20cm/1 --chart doily.svg",
+      2,
+      "--diameter must be a length such as 2.5mm, 30cm or 12in, from 0.1mm to 10000cm (see --help)",
+    ),
+    (
+      "--diameter 20cm --tolerance 100 --chart doily.svg",
+      2,
+      "--tolerance must be 1 to 99 (see --help)",
+    ),
+  )
+  with_tool(() => {
+    run = run_command("{options} {thread} --seed 1")
+    expect run.exit_code == exit_code and run.stdout == "" and run.stderr == "doily: {message}\n"
+    expect read_file("doily.svg") is none and read_file("missing/doily.svg") is none
+  })
+}
+
 // Returns the reason for a refusal, which has to leave the chart's file as it was.
 fn reason_for(measurements: Str) -> Text {
   run = run_command("{measurements} --chart {each("old.svg", "new.svg")}")
