@@ -20,8 +20,31 @@ type Hook {
   worked: Worked = Worked {},
 }
 
-// Works one round's sentence on these places. It panics if she can't do as she's told.
-pub fn follow(sentence: Str, below: [Text]) -> Worked {
+// What she made of a round, and the two lines that are printed under it.
+pub data PrintedRound { worked: Worked, count_line: Text, length_line: Text }
+
+// Works a pattern's rounds in turn. It panics if she can't do as she's told.
+pub fn work_pattern(text: Str) -> List<PrintedRound> {
+  lines = text.lines()
+  var rounds = List<PrintedRound>(), below = List<Text>()
+  for at, line in lines {
+    if not line.starts_with("Rnd ") { continue }
+    sentence = line.strip_prefix("Rnd {rounds.size + 1}: ") else panic("a round is out of order")
+    worked = follow(sentence, below)
+    below = worked.places
+    rounds.push(PrintedRound { worked, count_line: lines[at + 1], length_line: lines[at + 2] })
+  }
+
+  rounds
+}
+
+// Reads "ch-5 sp". It's none for a place that isn't a space.
+pub fn chains_in(place: Str) -> Int? {
+  (try place.strip_prefix("ch-")).trim_suffix(" sp").to_int() else panic("expected a number")
+}
+
+// Works one round's sentence on these places.
+fn follow(sentence: Str, below: [Text]) -> Worked {
   var hook = Hook { below }
   (work, join) = unfold(sentence.lower_ascii()).cut_text(", join with sl st in ")
   for phrase in phrases(work) { hook.obey(phrase) }
@@ -140,12 +163,12 @@ fn Hook.advance(edit self, name: Str) {
   @at += 1 + (ahead else panic("there's no such place left in the round"))
 }
 
-fn size_of(place: Str) -> Int { place.strip_prefix("ch-").map(number) else 1 }
+fn slips_across(place: Str) -> Int { chains_in(place) else 1 }
 
 fn Hook.slip(edit self, name: Str) {
   if @chains_ahead == 0 {
     @at += 1
-    @chains_ahead = size_of(@below[@at])
+    @chains_ahead = slips_across(@below[@at])
   }
 
   @chains_ahead -= 1
@@ -171,7 +194,7 @@ fn Hook.join(edit self, target: Str) {
 
   // A round that was begun in a space has to stand at its middle, like the other repeats.
   if not @below.is_empty() {
-    expect @chains_ahead == size_of(@below[@worked.anchors[0]]) / 2
+    expect @chains_ahead == slips_across(@below[@worked.anchors[0]]) / 2
   }
 
   @worked.steps.push(Step { name: "sl st" })

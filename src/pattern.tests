@@ -53,8 +53,7 @@ fn measure(places: [Text], size: Sizes) -> (F64, F64) {
       "cl" => (size.cluster, size.height)
       "tr-cl" => (size.cluster, size.treble)
       else => {
-        chain = size.chain
-          * (place.trim_prefix("ch-").trim_suffix(" sp").to_float() else panic("it's a space"))
+        chain = size.chain * F64(crocheter.chains_in(place) else panic("it's a space"))
         is_arch = places[at - 1] == "sc" or places[(at + 1) % places.size] == "sc"
         if is_arch { (0.8 * chain, size.single + 0.3 * chain) } else { (chain, 0.0) }
       }
@@ -143,45 +142,44 @@ fn expect_sound(piece: Doily, request: Request, unit: Unit) {
   expect text.contains("Ring: Ch {piece.ring_chains}, join")
   expect drawn(svg, "ring") == List<Text>.filled(piece.ring_chains, "ch") + ["sl st"]
   expect chart_reader.hidden(svg, "ring") == []
-  expect reach.steep_drops(text, request.gauge) == []
 
-  (lines, sizes) = (text.lines(), hands.sizes(request.gauge))
-  var below = List<Text>(), done = 0, radius = F64(piece.ring_chains) * sizes.chain / tau
+  rounds = crocheter.work_pattern(text)
+  expect rounds.size == piece.rounds.size and rounds.size == svg.count("id=\"round-")
+  expect reach.steep_drops(rounds, request.gauge) == []
+
+  sizes = hands.sizes(request.gauge)
+  var radius = F64(piece.ring_chains) * sizes.chain / tau
   var used = Set<Text>(), all_signs = chart_reader.signs(svg, "ring")
   var charted: List<List<Place>> = [placement.expect_ring(all_signs, sizes)]
-  for at, line in lines {
-    sentence = line.strip_prefix("Rnd {done + 1}: ") else continue
-    worked = crocheter.follow(sentence, below)
+  for at, printed in rounds {
+    worked = printed.worked
     made = worked.steps.map(step => step.name)
-    signs = chart_reader.signs(svg, "round-{done + 1}")
+    signs = chart_reader.signs(svg, "round-{at + 1}")
     expect signs.map(sign => sign.name) == made
-    expect_count(lines[at + 1], worked)
+    expect_count(printed.count_line, worked)
     used.extend(made)
     all_signs.extend(signs)
 
-    meant = piece.rounds[done]
+    meant = piece.rounds[at]
     anchors = List
       .filled_by(meant.repeats, repeat => repeat * meant.motif.span)
       .flat_map(start => meant.motif.groups.map(group => start + group.anchor))
-    if done > 0 { expect worked.anchors == anchors }
+    if at > 0 { expect worked.anchors == anchors }
 
     (length, height) = measure(worked.places, sizes)
     radius += height
     expect (length / (tau * radius) - 1.0).abs() <= F64(request.tolerance) / 100.0 + rounding
-    expect_sizes(lines[at + 2], "Length: #, on a circle of #.", [length, tau * radius], unit)
+    expect_sizes(printed.length_line, "Length: #, on a circle of #.", [length, tau * radius], unit)
 
     (inner, outer) = ((radius - height) / sizes.width, radius / sizes.width)
-    charted.push(placement.expect_round(signs, worked, charted[done], inner, outer, sizes))
-    placement.expect_legible(svg, done + 1, signs)
-    below = worked.places
-    done += 1
+    charted.push(placement.expect_round(signs, worked, charted[at], inner, outer, sizes))
+    placement.expect_legible(svg, at + 1, signs)
   }
 
-  expect done == piece.rounds.size and done == svg.count("id=\"round-")
-  expect_heading(lines, request, radius, done, unit)
+  expect_heading(text.lines(), request, radius, rounds.size, unit)
   expect_keys(svg, text, used)
   placement.expect_dots_apart(svg, all_signs)
-  placement.expect_fills_page(svg, charted[done])
+  placement.expect_fills_page(svg, charted[rounds.size])
   placement.expect_symmetrical(charted, piece.ring_chains)
   expect (2.0 * radius - F64(request.diameter)).abs()
     <= F64(request.gauge.height) + 2.0 * radius * rounding
@@ -341,15 +339,7 @@ test "slip stitches over a bunched chain each find room beside their places" {
 
 // What she makes of each round, from the printed words.
 fn as_worked(piece: Doily) -> List<Worked> {
-  var rounds = List<Worked>(), below = List<Text>()
-  for line in instructions.write(piece, "", :cm).lines() {
-    sentence = line.strip_prefix("Rnd {rounds.size + 1}: ") else continue
-    worked = crocheter.follow(sentence, below)
-    below = worked.places
-    rounds.push(worked)
-  }
-
-  rounds
+  crocheter.work_pattern(instructions.write(piece, "", :cm)).map(printed => printed.worked)
 }
 
 fn in_plain_stitches(places: [Text]) -> List<Text> {

@@ -1,6 +1,6 @@
 // Follows README.md's levels through a printed pattern, one stitch at a time.
 import ./composer { Request }
-import ./crocheter { Worked }
+import ./crocheter { PrintedRound, Worked }
 import ./gauge { Gauge, Measured }
 import ./hands { Hand }
 import ./instructions
@@ -20,11 +20,6 @@ fn height_of(place: Str, size: Gauge) -> Int? {
   }
 }
 
-fn chains_in(place: Str) -> Int {
-  if place == "picot" { return 0 }
-  place.trim_prefix("ch-").trim_suffix(" sp").to_int() else panic("it's a space")
-}
-
 // Returns the level of each of a round's places, and each drop that its thread can't reach across.
 fn survey(worked: Worked, below: [Int], size: Gauge) -> (List<Int>, List<Text>) {
   var levels = worked.footings.map(footing => below[footing]), stitches = List<Int>()
@@ -39,7 +34,8 @@ fn survey(worked: Worked, below: [Int], size: Gauge) -> (List<Int>, List<Text>) 
   for index, from in stitches {
     end = stitches.get(index + 1) else worked.places.size
     to = end % worked.places.size  // The last stitch leads across the join to the first.
-    chains = worked.places[from + 1..end].sum(place => chains_in(place))
+    spaces = worked.places[from + 1..end].filter(place => place != "picot")
+    chains = spaces.sum(space => crocheter.chains_in(space) else panic("it's a space"))
     drop = (levels[from] - levels[to]).abs()
     if drop > size.height + chains * chain { drops.push_unique("{drop} microns on {chains} ch") }
 
@@ -55,24 +51,23 @@ fn survey(worked: Worked, below: [Int], size: Gauge) -> (List<Int>, List<Text>) 
 }
 
 // The drops in a pattern that are more than a dc's height and the chains that lead down them.
-pub fn steep_drops(text: Str, size: Gauge) -> List<Text> {
-  var places = List<Text>(), below: List<Int> = [0], found = List<Text>()
-  for line in text.lines().filter(each => each.starts_with("Rnd ")) {
-    (name, some(sentence)) = line.cut_text(": ") else panic("a round has a number")
-    worked = crocheter.follow(sentence, places)
-    (levels, drops) = survey(worked, below, size)
-    found.append(drops.map(drop => "{name}: {drop}"))
-    places = worked.places
+pub fn steep_drops(rounds: [PrintedRound], size: Gauge) -> List<Text> {
+  // She got as far as the edging.
+  expect rounds.last() is some(last) and last.worked.places.has("picot")
+
+  var below: List<Int> = [0], found = List<Text>()
+  for at, printed in rounds {
+    (levels, drops) = survey(printed.worked, below, size)
+    found.append(drops.map(drop => "Rnd {at + 1}: {drop}"))
     below = levels
   }
 
-  expect places.has("picot")  // She got as far as the edging.
   found
 }
 
 fn expect_within_reach(request: Request) {
   text = instructions.write(composer.compose(request), "", :cm)
-  expect steep_drops(text, request.gauge) == []
+  expect steep_drops(crocheter.work_pattern(text), request.gauge) == []
 }
 
 test "the thread reaches from a treble cluster down to a single crochet" {
