@@ -1,10 +1,9 @@
 import ./chart_reader { Sign, origin }
 import ./gauge { Measured }
+import ./hands { thread }
 import ./motif { Group, Motif }
 import ./round { Tolerance }
 import ./vocabulary { fan }
-
-const thread = Gauge { width: 2_000, height: 5_000 }
 
 fn cluster_center(size: Gauge = thread, tolerance: Tolerance = 5) -> Doily {
   var piece = Doily(size, tolerance, 8)

@@ -1,8 +1,7 @@
+import ./hands { thread }
 import ./layout
 import ./motif { Group }
 import ./vocabulary { fan }
-
-const thread = Gauge { width: 2_000, height: 5_000 }
 
 fn request_for(diameter: Measured, seed: Int, stitch: Gauge = thread) -> Request {
   Request { diameter, gauge: stitch, tolerance: 5, seed }

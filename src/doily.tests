@@ -1,4 +1,5 @@
 import ./gauge { Measured, Stitch }
+import ./hands { thread }
 import ./motif { Group, Part }
 
 fn in_each_place(stitches: Int) -> Motif {
@@ -9,7 +10,7 @@ fn in_each_place(stitches: Int) -> Motif {
 }
 
 test "a doily grows only by rounds that fit, and can be unraveled" {
-  var piece = Doily(Gauge { width: 2_000, height: 5_000 }, 5, 8)
+  var piece = Doily(thread, 5, 8)
   piece.work(in_each_place(3))
   expect piece.edge().size() == 24 and piece.diameter() == 15_092
 

@@ -1,3 +1,5 @@
+import ./hands { thread }
+
 test "a length is read in any unit" {
   expect Length.read("2.5mm") == Length { microns: 2_500, unit: :mm }
   expect Length.read("30 cm") == Length { microns: 300_000, unit: :cm }
@@ -61,18 +63,16 @@ test "a size is shown in the crocheter's unit" {
 }
 
 test "other stitches are sized from the double crochet" {
-  gauge = Gauge { width: 2_000, height: 5_000 }
-  expect Stitch.all.map(stitch => gauge.height_of(stitch)) == [2_000, 5_000, 7_000, 5_000, 7_000]
+  expect Stitch.all.map(stitch => thread.height_of(stitch)) == [2_000, 5_000, 7_000, 5_000, 7_000]
 }
 
 test "an estimate only stands in for a size that's left out" {
-  plain = Gauge { width: 2_000, height: 5_000 }
-  expect plain.chain_length() == 2_000 and Gauge { ..plain, chain: 1_700 }.chain_length() == 1_700
-  expect Stitch.all.map(stitch => Gauge { ..plain, cluster_width: 2_600 }.width_of(stitch))
+  expect thread.chain_length() == 2_000 and Gauge { ..thread, chain: 1_700 }.chain_length() == 1_700
+  expect Stitch.all.map(stitch => Gauge { ..thread, cluster_width: 2_600 }.width_of(stitch))
     == [2_000, 2_000, 2_000, 2_600, 2_600]
-  expect Stitch.all.map(stitch => Gauge { ..plain, sc_height: 2_500 }.height_of(stitch))
+  expect Stitch.all.map(stitch => Gauge { ..thread, sc_height: 2_500 }.height_of(stitch))
     == [2_500, 5_000, 7_000, 5_000, 7_000]
-  expect Stitch.all.map(stitch => Gauge { ..plain, tr_height: 7_500 }.height_of(stitch))
+  expect Stitch.all.map(stitch => Gauge { ..thread, tr_height: 7_500 }.height_of(stitch))
     == [2_000, 5_000, 7_500, 5_000, 7_500]
 }
 

@@ -1,10 +1,22 @@
-// Crocheters' measurements, for the tests that generate them.
+// Crocheters' measurements, which the tests share.
 import ./gauge { Gauge, Measured }
+
+// An everyday double crochet, and the same with all four optional sizes.
+pub const thread = Gauge { width: 2_000, height: 5_000 }
+
+pub const her_hand = Gauge {
+  ..thread,
+  chain: 1_700,
+  cluster_width: 2_600,
+  sc_height: 2_500,
+  tr_height: 7_500,
+}
 
 pub type Width = Int where 1_000 <= it <= 8_000
 
 // These sizes are in percent, of a double crochet's width or height.
 pub type Height = Int where 101 <= it <= 400
+pub type UsualHeight = Int where 150 <= it <= 400
 pub type HalfToTwice = Int where 50 <= it <= 200
 pub type Shorter = Int where 20 <= it <= 99
 pub type Taller = Int where 101 <= it <= 200

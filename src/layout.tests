@@ -1,6 +1,6 @@
+import ./hands { thread }
 import ./motif { Chains, Motif }
 
-const thread = Gauge { width: 2_000, height: 5_000 }
 const net = Edge { parts: [:stitch(:single), :arch(5)], repeats: 12, radius: 19_000 }
 
 fn arches(first: Chains, second: Chains) -> Round {

@@ -1,6 +1,6 @@
+import ./hands { thread }
 import ./motif { Figure, Group }
 
-const thread = Gauge { width: 2_000, height: 5_000 }
 const sc = Part.stitch(:single)
 const dc = Part.stitch(:double)
 const tr = Part.stitch(:treble)

@@ -8,11 +8,11 @@ fn with_tool(scene: fn()) {
   scenarios.run(main, autostart: false, files: [("old.svg", "old")], scene)
 }
 
-const thread = "--width 2mm --height 5mm"
+const dc_sizes = "--width 2mm --height 5mm"
 
 test "it saves a chart and prints instructions, under one title" with scenarios {
   with_tool(() => {
-    run = run_command("--diameter 4in {thread} --seed 7 --chart new.svg")
+    run = run_command("--diameter 4in {dc_sizes} --seed 7 --chart new.svg")
     title = "Doily no. 7: 4in, in stitches of 2mm by 5mm"
     expect run.exit_code == 0 and run.stderr == ""
     expect run.stdout.starts_with(title) and run.stdout.contains(" in across")
@@ -22,7 +22,7 @@ test "it saves a chart and prints instructions, under one title" with scenarios 
 
 test "the pattern answers each option, in the diameter's unit" with scenarios {
   (arguments, diameter, height, swatch, tolerance) = each(
-    ("--diameter 15cm {thread}", 15.0, 0.5, "2 cm long, and 10 rows of dc are 5 cm", 5),
+    ("--diameter 15cm {dc_sizes}", 15.0, 0.5, "2 cm long, and 10 rows of dc are 5 cm", 5),
     (
       "--diameter 5in --width 2.54mm --height 0.635cm --tolerance 4",
       5.0,
@@ -49,16 +49,16 @@ test "the pattern answers each option, in the diameter's unit" with scenarios {
 
 test "the number in the title makes the same doily again" with scenarios {
   with_tool(() => {
-    first = run_command("--diameter 8cm {thread} --chart a.svg")
+    first = run_command("--diameter 8cm {dc_sizes} --chart a.svg")
     seed = first.stdout.cut(':').0.trim_prefix("Doily no. ")
-    expect run_command("--diameter 8cm {thread} --chart b.svg --seed {seed}") == first
+    expect run_command("--diameter 8cm {dc_sizes} --chart b.svg --seed {seed}") == first
     expect read_file("a.svg") == read_file("b.svg")
   })
 }
 
 test "each run without a seed makes a new design" with scenarios {
   with_tool(() => {
-    command = "--diameter 8cm {thread} --chart a.svg"
+    command = "--diameter 8cm {dc_sizes} --chart a.svg"
     (first, second) = (run_command(command), run_command(command))
     expect first.exit_code == 0 and second.exit_code == 0
     expect first.stdout.cut_text("Ring:").1 != second.stdout.cut_text("Ring:").1
@@ -67,7 +67,7 @@ test "each run without a seed makes a new design" with scenarios {
 
 test "if nothing fits, nothing is written" with scenarios {
   with_tool(() => {
-    run = run_command("--diameter 1cm {thread} --chart old.svg")
+    run = run_command("--diameter 1cm {dc_sizes} --chart old.svg")
     expect run.exit_code == 1 and run.stdout == "" and run.stderr.contains("found no flat doily")
     expect read_file("old.svg") == "old"
   })
@@ -82,7 +82,7 @@ test "she isn't sent to another seed where hardly any would do" with scenarios {
     ("--cluster-width 2.6cm/10 --without-clusters", plain_advice),
   )
   with_tool(() => {
-    run = run_command("--diameter 20cm {thread} {options} --seed 1 --chart new.svg")
+    run = run_command("--diameter 20cm {dc_sizes} {options} --seed 1 --chart new.svg")
     expect run.exit_code == 1 and run.stdout == "" and read_file("new.svg") is none
     expect run.stderr.ends_with(ending)
   })
@@ -90,11 +90,13 @@ test "she isn't sent to another seed where hardly any would do" with scenarios {
 
 test "whenever nothing fits, a tolerance under 5 is blamed, and no other" with scenarios {
   set_time_limit(120s)
-  others = each("", her_hand, "--without-clusters", "{her_hand} --without-clusters")
+  others = each("", own_sizes, "--without-clusters", "{own_sizes} --without-clusters")
   usual = "doily: found no flat doily of that size in those stitches; check the measurements, or try a larger or smaller --diameter, a wider --tolerance or another --seed\n"
   with_tool(() => {
     for tolerance in 1..=99 {
-      run = run_command("--diameter 1mm {thread} {others} --tolerance {tolerance} --chart old.svg")
+      run = run_command(
+        "--diameter 1mm {dc_sizes} {others} --tolerance {tolerance} --chart old.svg"
+      )
       expect run.exit_code == 1 and run.stdout == "" and read_file("old.svg") == "old"
       expect run.stderr == if tolerance < 5 { too_tight } else { usual }
     }
@@ -106,7 +108,7 @@ test "a tight tolerance is blamed whether the doily is too small for it or too l
   set_time_limit(120s)
   centimeters = each(1, 2, 100, 300)
   with_tool(() => {
-    options = "{thread} --tolerance 2 --seed 1 --chart a.svg"
+    options = "{dc_sizes} --tolerance 2 --seed 1 --chart a.svg"
     expect run_command("--diameter 10cm {options}").exit_code == 0
 
     run = run_command("--diameter {centimeters}cm {options}")
@@ -119,7 +121,7 @@ test "whenever a design needs its clusters, the advice gets her a doily without 
   seed: Int,
 ) with scenarios {
   set_time_limit(120s)
-  options = "--diameter 10cm {thread} --without-clusters --seed {seed} --chart a.svg"
+  options = "--diameter 10cm {dc_sizes} --without-clusters --seed {seed} --chart a.svg"
   with_tool(() => {
     run = run_command("{options} --cluster-width {2 * percent}mm/100")
     if run.exit_code == 0 { return }
@@ -139,7 +141,7 @@ test "a wrong option is named" with scenarios {
     ("--diameter 9cm --tolerance 0", "--tolerance"),
   )
   with_tool(() => {
-    run = run_command("{arguments} {thread} --chart a.svg")
+    run = run_command("{arguments} {dc_sizes} --chart a.svg")
     expect run.exit_code == 2 and run.stdout == "" and run.stderr.contains(option)
   })
 }
@@ -164,7 +166,7 @@ test "a chart that can't be saved, or an option that can't be read, gets its exa
     ),
   )
   with_tool(() => {
-    run = run_command("{options} {thread} --seed 1")
+    run = run_command("{options} {dc_sizes} --seed 1")
     expect run.exit_code == exit_code and run.stdout == "" and run.stderr == "doily: {message}\n"
     expect read_file("doily.svg") is none and read_file("missing/doily.svg") is none
   })
@@ -192,7 +194,7 @@ test "a wrong count is refused, and the diameter takes none" with scenarios {
   (measurements, option) = each(
     ("--diameter 20cm --width 2cm/0 --height 5mm --seed 1", "--width"),
     ("--diameter 20cm --width 2mm --height 500cm/1001", "--height"),
-    ("--diameter 20cm/1 {thread}", "--diameter"),
+    ("--diameter 20cm/1 {dc_sizes}", "--diameter"),
   )
   with_tool(() => {
     expect reason_for(measurements).contains("{option} must be a length")
@@ -224,7 +226,7 @@ test "a diameter of over 1500 stitch widths is refused, with the largest there c
   (diameter, largest) =
     each(("200in", "118.11024in"), ("300.0001cm", "300cm"), ("10000cm", "300cm"))
   with_tool(() => {
-    reason = reason_for("--diameter {diameter} {thread} --seed 1")
+    reason = reason_for("--diameter {diameter} {dc_sizes} --seed 1")
     expect reason.contains(" 1500 ") and reason.contains(" {largest} ")
   })
 }
@@ -237,10 +239,12 @@ test "exactly 1500 is allowed, to the nearest micrometer" with scenarios {
   })
 }
 
-type Width = Int where 100 <= it <= 66_666  // No length is too large for a wider stitch.
+type LimitingWidth = Int where 100 <= it <= 66_666  // No length is too large for a wider stitch.
 
-test "the largest diameter that's named is in her unit, and is accepted" (width: Width, unit: Unit)
-    with scenarios {
+test "the largest diameter that's named is in her unit, and is accepted" (
+  width: LimitingWidth,
+  unit: Unit,
+) with scenarios {
   set_time_limit(120s)
   stitch = Length { microns: width, unit: :mm }
   others = "--width {stitch} --height 10000cm"  // No doily fits, so the search is quick.
@@ -254,12 +258,12 @@ test "the largest diameter that's named is in her unit, and is accepted" (width:
   })
 }
 
-const her_hand = "--tr-height 7.5mm --sc-height 2.5mm --cluster-width 2.6mm --chain 1.7mm"
+const own_sizes = "--tr-height 7.5mm --sc-height 2.5mm --cluster-width 2.6mm --chain 1.7mm"
 
 test "the title adds just the sizes that she gave, for one stitch and in her units" with scenarios {
   (arguments, title) = each(
     (
-      "--diameter 30cm {thread} {her_hand} --seed 1",
+      "--diameter 30cm {dc_sizes} {own_sizes} --seed 1",
       "Doily no. 1: 30cm, in stitches of 2mm by 5mm, ch 1.7mm, cl 2.6mm, sc 2.5mm, tr 7.5mm",
     ),
     (
@@ -267,7 +271,7 @@ test "the title adds just the sizes that she gave, for one stitch and in her uni
       "Doily no. 7: 8in, in stitches of 0.08335in by 0.5cm, ch 0.17cm",
     ),
     (
-      "--diameter 15cm {thread} --tr-height 7mm --cluster-width 1in/10 --seed 2",
+      "--diameter 15cm {dc_sizes} --tr-height 7mm --cluster-width 1in/10 --seed 2",
       "Doily no. 2: 15cm, in stitches of 2mm by 5mm, cl 0.1in, tr 7mm",
     ),
   )
@@ -281,7 +285,7 @@ test "the title adds just the sizes that she gave, for one stitch and in her uni
 test "if she gave any of the four, the gauge has every size" with scenarios {
   (arguments, line) = each(
     (
-      "--diameter 30cm {thread} {her_hand} --seed 1",
+      "--diameter 30cm {dc_sizes} {own_sizes} --seed 1",
       "Gauge: 10 dc are 2 cm long, 10 ch 1.7 cm, and 10 cl 2.6 cm. 10 rows of dc are 5 cm high, of sc 2.5 cm, and of tr 7.5 cm.",
     ),
     (
@@ -289,7 +293,7 @@ test "if she gave any of the four, the gauge has every size" with scenarios {
       "Gauge: 10 dc are 0.83 in long, 10 ch 0.67 in, and 10 cl 0.83 in. 10 rows of dc are 1.97 in high, of sc 0.79 in, and of tr 2.76 in.",
     ),
     (
-      "--diameter 15cm {thread} --sc-height 2mm --seed 1",
+      "--diameter 15cm {dc_sizes} --sc-height 2mm --seed 1",
       "Gauge: 10 dc are 2 cm long, 10 ch 2 cm, and 10 cl 2 cm. 10 rows of dc are 5 cm high, of sc 2 cm, and of tr 7 cm.",
     ),
   )
@@ -329,7 +333,7 @@ test "so do sizes that are rounded apart from their estimates" with scenarios {
 
 test "a height near its estimate is the estimate in the gauge, and as given in the title"
     with scenarios {
-  options = "--diameter 100mm {thread} --seed 1 --tr-height 7.003mm"
+  options = "--diameter 100mm {dc_sizes} --seed 1 --tr-height 7.003mm"
   with_tool(() => {
     expect_same_doily(options, "--sc-height 1.998mm")
 
@@ -487,7 +491,7 @@ test "both titles add a tolerance that isn't 5, after her sizes" with scenarios 
   )
   title = "Doily no. 1: 20cm, in stitches of 2mm by 5mm{ending}"
   with_tool(() => {
-    run = run_command("--diameter 20cm {thread} --seed 1 {options} --chart a.svg")
+    run = run_command("--diameter 20cm {dc_sizes} --seed 1 {options} --chart a.svg")
     expect run.exit_code == 0 and run.stdout.lines()[0] == title
     expect read_file("a.svg") is some(picture) and picture.count(">{title}<") == 2
   })
@@ -505,7 +509,7 @@ test "a size that's out of proportion is refused, with its limits" with scenario
     ("--tr-height", ["5mm", "10.001mm"], "more than --height (5mm), and at most twice it (10mm)"),
   )
   with_tool(() => {
-    expect reason_for("--diameter 20cm {thread} {option} {each(sizes)}")
+    expect reason_for("--diameter 20cm {dc_sizes} {option} {each(sizes)}")
       == "doily: {option} must be {limits}\n"
   })
 }
@@ -524,8 +528,8 @@ test "a limit is exact, even between two micrometers or outside a length's range
 
 test "each size can be at its limit" with scenarios {
   measurements = each(
-    "--diameter 1mm {thread} --chain 1mm --cluster-width 4mm --sc-height 1mm --tr-height 10mm",
-    "--diameter 1mm {thread} --chain 4mm --cluster-width 1mm --sc-height 4.999mm --tr-height 5.001mm",
+    "--diameter 1mm {dc_sizes} --chain 1mm --cluster-width 4mm --sc-height 1mm --tr-height 10mm",
+    "--diameter 1mm {dc_sizes} --chain 4mm --cluster-width 1mm --sc-height 4.999mm --tr-height 5.001mm",
     "--diameter 240cm --width 2mm --height 400cm --chain 1.6mm",
   )
   with_tool(() => {
@@ -541,10 +545,10 @@ test "only the first of several slips is reported" with scenarios {
       "--diameter 20cm --width 1in/12 --height 2.117mm --chain 17mm",
       "--height must be more than --width",
     ),
-    ("--diameter 20cm {thread} --cluster-width 4.001mm --chain 0.999mm", "--chain"),
-    ("--diameter 20cm {thread} --sc-height 6mm --cluster-width 4.001mm", "--cluster-width"),
-    ("--diameter 20cm {thread} --tr-height 4mm --sc-height 5cm/10", "--sc-height"),
-    ("--diameter 1000cm {thread} --tr-height 10.001mm", "--tr-height"),
+    ("--diameter 20cm {dc_sizes} --cluster-width 4.001mm --chain 0.999mm", "--chain"),
+    ("--diameter 20cm {dc_sizes} --sc-height 6mm --cluster-width 4.001mm", "--cluster-width"),
+    ("--diameter 20cm {dc_sizes} --tr-height 4mm --sc-height 5cm/10", "--sc-height"),
+    ("--diameter 1000cm {dc_sizes} --tr-height 10.001mm", "--tr-height"),
   )
   with_tool(() => {
     reason = reason_for("{measurements} --seed 1")
@@ -555,9 +559,9 @@ test "only the first of several slips is reported" with scenarios {
 test "the diameter is at most 1500 chains or stitch widths, whichever is less" with scenarios {
   (measurements, largest) = each(
     ("--diameter 241cm --width 2cm/10 --height 5mm --chain 4.8cm/30", "chains, which is 240cm"),
-    ("--diameter 2400.001mm {thread} --chain 1.6mm", "chains, which is 2400mm"),
-    ("--diameter 400cm {thread} --chain 1.6mm", "chains, which is 240cm"),
-    ("--diameter 301cm {thread} --chain 2.5mm", "stitch widths, which is 300cm"),
+    ("--diameter 2400.001mm {dc_sizes} --chain 1.6mm", "chains, which is 2400mm"),
+    ("--diameter 400cm {dc_sizes} --chain 1.6mm", "chains, which is 240cm"),
+    ("--diameter 301cm {dc_sizes} --chain 2.5mm", "stitch widths, which is 300cm"),
   )
   with_tool(() => {
     expect reason_for("{measurements} --seed 1").contains(" 1500 {largest} ")
@@ -566,7 +570,7 @@ test "the diameter is at most 1500 chains or stitch widths, whichever is less" w
 
 test "without clusters, the chart has none, and has the instructions' title" with scenarios {
   with_tool(() => {
-    run = run_command("--diameter 20cm {thread} --seed 1 --without-clusters --chart a.svg")
+    run = run_command("--diameter 20cm {dc_sizes} --seed 1 --without-clusters --chart a.svg")
     title = "Doily no. 1: 20cm, in stitches of 2mm by 5mm, without clusters"
     picture = read_file("a.svg") else panic("it's saved")
     expect run.exit_code == 0 and run.stdout.lines()[0] == title and picture.count(">{title}<") == 2
@@ -577,7 +581,7 @@ test "without clusters, the chart has none, and has the instructions' title" wit
 
 test "the number in a title without clusters makes the same doily again" with scenarios {
   with_tool(() => {
-    options = "--diameter 8cm {thread} --without-clusters"
+    options = "--diameter 8cm {dc_sizes} --without-clusters"
     first = run_command("{options} --chart a.svg")
     seed = first.stdout.cut(':').0.trim_prefix("Doily no. ")
     expect first.exit_code == 0 and run_command("{options} --chart b.svg --seed {seed}") == first
@@ -608,7 +612,7 @@ test "a long title fits the page if an option adds to it, and no other is shrunk
 }
 
 test "a design that only lies flat in her clusters isn't given without them" with scenarios {
-  options = "--diameter 20cm {thread} --seed 1"
+  options = "--diameter 20cm {dc_sizes} --seed 1"
   clusters = "--cluster-width {each("1mm", "3mm")}"
   with_tool(() => {
     expect run_command("{options} {clusters} --chart a.svg").exit_code == 0
@@ -623,7 +627,7 @@ test "a design that only lies flat in her clusters isn't given without them" wit
 }
 
 test "one that still lies flat is measured in plain stitches, under the same gauge" with scenarios {
-  options = "--diameter 5cm {thread} --cluster-width 2.01mm --seed 1 --chart a.svg"
+  options = "--diameter 5cm {dc_sizes} --cluster-width 2.01mm --seed 1 --chart a.svg"
   with_tool(() => {
     (design, plain) = (run_command(options), run_command("{options} --without-clusters"))
     expect plain.exit_code == 0 and plain.stdout.lines()[1..5] == design.stdout.lines()[1..5]
@@ -635,9 +639,9 @@ test "one that still lies flat is measured in plain stitches, under the same gau
 test "what's refused with clusters is refused in the same way without them" with scenarios {
   (measurements, exit_code, reason) = each(
     ("--diameter 20cm --width 5mm --height 2mm", 2, "swapped"),
-    ("--diameter 20cm {thread} --sc-height 6mm --cluster-width 4.001mm", 2, "--cluster-width"),
-    ("--diameter 301cm {thread}", 2, "1500"),
-    ("--diameter 1mm {thread}", 1, "found"),
+    ("--diameter 20cm {dc_sizes} --sc-height 6mm --cluster-width 4.001mm", 2, "--cluster-width"),
+    ("--diameter 301cm {dc_sizes}", 2, "1500"),
+    ("--diameter 1mm {dc_sizes}", 1, "found"),
   )
   with_tool(() => {
     run = run_command("{measurements} --seed 1 --without-clusters --chart old.svg")
@@ -650,14 +654,14 @@ test "what's refused with clusters is refused in the same way without them" with
 test "--without-clusters is in the help, and takes no value" with scenarios {
   with_tool(() => {
     expect run_command("--help").stdout.contains("--without-clusters")
-    expect reason_for("--diameter 5cm {thread} --without-clusters=false")
+    expect reason_for("--diameter 5cm {dc_sizes} --without-clusters=false")
       .contains("--without-clusters")
   })
 }
 
 test "there are no instructions without a chart" with scenarios {
   with_tool(() => {
-    run = run_command("--diameter 8cm {thread} --seed 1 --chart missing/a.svg")
+    run = run_command("--diameter 8cm {dc_sizes} --seed 1 --chart missing/a.svg")
     expect run.exit_code == 3
       and run.stdout == ""
       and run.stderr.contains("couldn't save the chart")
@@ -667,7 +671,7 @@ test "there are no instructions without a chart" with scenarios {
 test "the chart replaces a file of its name, whole or not at all" with scenarios {
   set_time_limit(120s)
   with_tool(() => {
-    command = "--diameter 6cm {thread} --seed 1 --chart old.svg"
+    command = "--diameter 6cm {dc_sizes} --seed 1 --chart old.svg"
     scenarios.check_all_or_nothing(command)
     expect run_command(command).exit_code == 0
     expect read_file("old.svg") is some(picture)
@@ -678,7 +682,7 @@ test "the chart replaces a file of its name, whole or not at all" with scenarios
 
 test "instructions that can't be printed are reported" with scenarios {
   with_tool(() => {
-    run = scenarios.start_command("--diameter 8cm {thread} --seed 1 --chart a.svg")
+    run = scenarios.start_command("--diameter 8cm {dc_sizes} --seed 1 --chart a.svg")
     run.close_output()
     expect run.wait_for_exit(1m) == 3 and run.stderr().contains("instructions are incomplete")
   })

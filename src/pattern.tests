@@ -6,7 +6,7 @@ import ./composer { Request }
 import ./crocheter { Worked }
 import ./doily { Doily, NeedsClusters }
 import ./gauge { Gauge, Measured, Unit }
-import ./hands { Hand, Sizes }
+import ./hands { Hand, Sizes, UsualHeight, Width, her_hand, thread }
 import ./instructions
 import ./placement { Place }
 import ./reach
@@ -185,14 +185,14 @@ fn expect_sound(piece: Doily, request: Request, unit: Unit) {
     <= F64(request.gauge.height) + 2.0 * radius * rounding
 }
 
-type Width = Int where 1_000 <= it <= 8_000
-type HeightPercent = Int where 150 <= it <= 400
-type StitchesAcross = Int where 14 <= it <= 50
+// Diameters, in dc heights. A small one may have no room for a doily.
+type FewHeightsAcross = Int where 4 <= it <= 24
+type HeightsAcross = Int where 14 <= it <= 50
 
 test "a pattern can be worked as it's written, lies flat and matches its chart" (
   width: Width,
-  percent: HeightPercent,
-  across: StitchesAcross,
+  percent: UsualHeight,
+  across: HeightsAcross,
   seed: Int,
   unit: Unit,
 ) {
@@ -218,11 +218,10 @@ test "so can a round of more than a thousand repeats" {
 }
 
 type OddHeight = Int where 200 <= it <= 20_000
-type FewAcross = Int where 4 <= it <= 24
 
 test "any tolerance, in squat or lanky stitches, gives a sound pattern or none" (
   height: OddHeight,
-  across: FewAcross,
+  across: FewHeightsAcross,
   tolerance: Tolerance,
   seed: Int,
 ) {
@@ -234,7 +233,7 @@ test "any tolerance, in squat or lanky stitches, gives a sound pattern or none" 
 
 test "so does any hand that she can measure" (
   hand: Hand,
-  across: FewAcross,
+  across: FewHeightsAcross,
   tolerance: Tolerance,
   seed: Int,
 ) {
@@ -249,7 +248,7 @@ type Slightly = Int where 0 <= it <= 15
 test "so do the lowest stitches and shortest chains, which crowd the slip stitches most" (
   above_least: [Slightly; 3],
   cluster: hands.HalfToTwice,
-  across: StitchesAcross,
+  across: HeightsAcross,
   tolerance: Tolerance,
   seed: Int,
 ) {
@@ -300,16 +299,7 @@ test "and those in short arches, between tall single crochets" {
 }
 
 test "a doily in four sizes of her own is sound" {
-  size = Gauge {
-    width: 2_000,
-    height: 5_000,
-    chain: 1_700,
-    cluster_width: 2_600,
-    sc_height: 2_500,
-    tr_height: 7_500,
-  }
-
-  work_through(Request { diameter: 300_000, gauge: size, tolerance: 5, seed: 1 })
+  work_through(Request { diameter: 300_000, gauge: her_hand, tolerance: 5, seed: 1 })
 }
 
 test "a round's three slip stitches are three dots, even where a short sc is joined" {
@@ -373,7 +363,7 @@ fn work_without_clusters(request: Request) {
 
 test "if her clusters are as wide as her dc, any design can be worked without them" (
   hand: Hand,
-  across: FewAcross,
+  across: FewHeightsAcross,
   tolerance: Tolerance,
   seed: Int,
 ) {
@@ -386,7 +376,7 @@ test "if her clusters are as wide as her dc, any design can be worked without th
 test "in any other hand, it's refused only if it wouldn't lie flat" (
   hand: Hand,
   cluster: hands.HalfToTwice,
-  across: FewAcross,
+  across: FewHeightsAcross,
   tolerance: Tolerance,
   seed: Int,
 ) {
@@ -398,13 +388,19 @@ test "in any other hand, it's refused only if it wouldn't lie flat" (
 
 test "everyday doilies, whose petals end in clusters, can be worked without them" {
   set_time_limit(120s)
-  size = Gauge { width: 2_000, height: 5_000 }
-  work_without_clusters(Request { diameter: 300_000, gauge: size, tolerance: 5, seed: each(1..=8) })
+  work_without_clusters(Request {
+    diameter: 300_000,
+    gauge: thread,
+    tolerance: 5,
+    seed: each(1..=8),
+  })
 }
 
 fn everyday_chart() -> Text {
-  size = Gauge { width: 2_000, height: 5_000 }
-  chart.svg(composer.compose(Request { diameter: 200_000, gauge: size, tolerance: 5, seed: 1 }), "")
+  chart.svg(
+    composer.compose(Request { diameter: 200_000, gauge: thread, tolerance: 5, seed: 1 }),
+    "",
+  )
 }
 
 test "a round's number doesn't hide a chain of its last arch" {

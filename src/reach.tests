@@ -2,7 +2,7 @@
 import ./composer { Request }
 import ./crocheter { PrintedRound, Worked }
 import ./gauge { Gauge, Measured }
-import ./hands { Hand }
+import ./hands { Hand, UsualHeight, Width, thread }
 import ./instructions
 import ./round { Tolerance }
 
@@ -72,18 +72,16 @@ fn expect_within_reach(request: Request) {
 
 test "the thread reaches from a treble cluster down to a single crochet" {
   (diameter, seed) = each((200_000, 1), (300_000, 26))
-  size = Gauge { width: 2_000, height: 5_000 }
-  expect_within_reach(Request { diameter, gauge: size, tolerance: 5, seed })
+  expect_within_reach(Request { diameter, gauge: thread, tolerance: 5, seed })
 }
 
-type Width = Int where 1_000 <= it <= 8_000
-type HeightPercent = Int where 150 <= it <= 400
-type StitchesAcross = Int where 40 <= it <= 80  // Levels take some rounds to drift apart.
+// A diameter, in dc heights. Levels take some rounds to drift apart.
+type ManyHeightsAcross = Int where 40 <= it <= 80
 
 test "it reaches from every stitch to the next, in any stitches and at any tolerance" (
   width: Width,
-  percent: HeightPercent,
-  across: StitchesAcross,
+  percent: UsualHeight,
+  across: ManyHeightsAcross,
   tolerance: Tolerance,
   seed: Int,
 ) {
@@ -95,7 +93,7 @@ test "it reaches from every stitch to the next, in any stitches and at any toler
 
 test "it reaches in the sizes that she measured" (
   hand: Hand,
-  across: StitchesAcross,
+  across: ManyHeightsAcross,
   tolerance: Tolerance,
   seed: Int,
 ) {

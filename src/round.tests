@@ -1,6 +1,6 @@
+import ./hands { her_hand, thread }
 import ./motif { Group, Part }
 
-const thread = Gauge { width: 2_000, height: 5_000 }
 const dc = Part.stitch(:double)
 
 // Twelve ch-5 arches, which are 120 mm around.
@@ -85,14 +85,6 @@ test "a single crochet can stand beside a treble on level ground, however their 
   size = Gauge { width: 2_000, height: 5_000 + each(0..5) }
   pair = Group { anchor: 0, figure: [:stitch(:single), :stitch(:treble)] }
   expect Round(Edge.ring(12, size), Motif { span: 1, groups: [pair] }, size, 99).repeats == 12
-}
-
-const her_hand = Gauge {
-  ..thread,
-  chain: 1_700,
-  cluster_width: 2_600,
-  sc_height: 2_500,
-  tr_height: 7_500,
 }
 
 test "the ring and a round of clusters are measured in her own sizes" {

@@ -1,4 +1,4 @@
-import ./gauge { Gauge }
+import ./hands { thread }
 import ./motif { Group }
 import ./vocabulary { fan }
 
@@ -10,7 +10,7 @@ fn arches(span: Int, anchors: [Int]) -> Motif {
 }
 
 test "a round has to line up with the center, even across a plain net" {
-  var piece = Doily(Gauge { width: 2_000, height: 5_000 }, 99, 6)
+  var piece = Doily(thread, 99, 6)
   piece.work(Motif {
     span: 1,
     groups: [Group { anchor: 0, figure: fan(:double, 3), link: :chain(1) }],

@@ -1,4 +1,5 @@
-const thread = Gauge { width: 2_000, height: 5_000 }
+import ./hands { thread }
+
 const sc = Part.stitch(:single)
 const dc = Part.stitch(:double)
 
