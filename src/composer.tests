@@ -19,7 +19,7 @@ test "there's a doily for everyday sizes and gauges" {
     == piece.rounds.size - 1
 }
 
-test "there's one from 15 cm to 60 cm, seed after seed" {
+test "there's a doily from 15 cm to 60 cm, seed after seed" {
   set_time_limit(120s)
   stitch =
     each(thread, Gauge { width: 1_300, height: 4_100 }, Gauge { width: 5_000, height: 9_000 })

@@ -33,13 +33,13 @@ test "a stitch's size may be a length over a count, and keeps its unit" {
   expect StitchSize.read(each("2mm", "2mm/1", "2000 mm/1000"))?.microns == 2_000
 }
 
-test "it's divided before it's rounded, and a tie goes to the even micrometer" {
+test "a swatch is divided before it's rounded, and a tie goes to the even micrometer" {
   expect StitchSize.read("4.0012mm/2")?.microns == 2_001
   expect StitchSize.read("4.001mm/2")?.microns == 2_000
   expect StitchSize.read("4.003mm/2")?.microns == 2_002
 }
 
-test "the range applies to one stitch" {
+test "a length's range applies to one stitch, and not to its swatch" {
   expect StitchSize.read("1mm/10")?.microns == 100
   expect StitchSize.read("10000000cm/1000")?.microns == 100_000_000
   expect StitchSize.read(each("1mm/11", "20001cm/2")) is none
@@ -62,7 +62,7 @@ test "a size is shown in the crocheter's unit" {
   expect Unit.inch.show(254_000) == "10 in"
 }
 
-test "other stitches are sized from the double crochet" {
+test "every stitch's height is estimated from the double crochet" {
   expect Stitch.all.map(stitch => thread.height_of(stitch)) == [2_000, 5_000, 7_000, 5_000, 7_000]
 }
 

@@ -14,7 +14,7 @@ test "a space lies midway between its ends, whatever picots they have" {
   expect in_ring([dc, :picot, :chain(2), tr])[2] == 6_000
 }
 
-test "an arch rises above that from a single crochet at either end, if it's long enough" {
+test "an arch rises above midway from a single crochet at either end, if it's long enough" {
   expect in_ring([sc, :arch(4), tr, :arch(4)]) == [2_000, 4_500, 7_000, 4_500]
   expect in_ring([sc, :arch(5), tr, :arch(5)]) == [2_000, 5_000, 7_000, 5_000]
 }

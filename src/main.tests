@@ -214,7 +214,7 @@ test "a stitch that's no taller than it's wide may have been swapped" with scena
   })
 }
 
-test "a micrometer taller is enough" with scenarios {
+test "a stitch that's a micrometer taller than it's wide is accepted" with scenarios {
   with_tool(() => {
     run = run_command("--diameter 1mm --width 2mm --height 2.001mm --seed 1 --chart a.svg")
     expect run.exit_code == 1 and run.stdout == "" and run.stderr.contains("found no flat doily")
@@ -231,7 +231,8 @@ test "a diameter of over 1500 stitch widths is refused, with the largest there c
   })
 }
 
-test "exactly 1500 is allowed, to the nearest micrometer" with scenarios {
+test "a diameter of exactly 1500 stitch widths is allowed, to the nearest micrometer"
+    with scenarios {
   diameter = each("300cm", "300.00004cm", "118.11024in")
   with_tool(() => {
     run = run_command("--diameter {diameter} --width 2mm --height 400cm --seed 1 --chart a.svg")
@@ -282,7 +283,7 @@ test "the title adds just the sizes that she gave, for one stitch and in her uni
   })
 }
 
-test "if she gave any of the four, the gauge has every size" with scenarios {
+test "if she gave any optional size, the gauge has every size" with scenarios {
   (arguments, line) = each(
     (
       "--diameter 30cm {dc_sizes} {own_sizes} --seed 1",
@@ -319,7 +320,7 @@ test "values equal to the estimates give the same rounds" with scenarios {
   with_tool(() => expect_same_doily(plain, estimates))
 }
 
-test "so do sizes that are rounded apart from their estimates" with scenarios {
+test "sizes that are rounded apart from their estimates still give the same rounds" with scenarios {
   (options, size) = each(
     ("--diameter 8in --width 0.08in --height 0.18in", "--sc-height 0.072in"),
     ("--diameter 8in --width 0.08in --height 0.18in", "--tr-height 0.252in"),
@@ -381,7 +382,7 @@ fn Excess.over(self, least: Int) -> Int {
   10 * ((1_000 * (least + @microns) + 500 + @past_half) * 1_000 / 254)
 }
 
-test "so does any size that equals its estimate, in any unit and over any count" (
+test "a size that equals its estimate gives the same rounds, in any unit and over any count" (
   wider: Excess,
   taller: Excess,
   swatches: [Swatch; 6],
@@ -626,7 +627,8 @@ test "a design that only lies flat in her clusters isn't given without them" wit
   })
 }
 
-test "one that still lies flat is measured in plain stitches, under the same gauge" with scenarios {
+test "a design that lies flat without clusters is measured in plain stitches, under the same gauge"
+    with scenarios {
   options = "--diameter 5cm {dc_sizes} --cluster-width 2.01mm --seed 1 --chart a.svg"
   with_tool(() => {
     (design, plain) = (run_command(options), run_command("{options} --without-clusters"))

@@ -202,7 +202,7 @@ test "a pattern can be worked as it's written, lies flat and matches its chart" 
   work_through(Request { diameter: height * across, gauge: size, tolerance: 5, seed }, unit)
 }
 
-test "so can a large one, at a narrow or a wide tolerance" {
+test "a large pattern is sound, at a narrow or a wide tolerance" {
   set_time_limit(120s)
   size = Gauge { width: 2_000, height: 6_000 }
 
@@ -211,7 +211,7 @@ test "so can a large one, at a narrow or a wide tolerance" {
   work_through(Request { diameter: 480_000, gauge: size, tolerance, seed })
 }
 
-test "so can a round of more than a thousand repeats" {
+test "a pattern with a round of more than a thousand repeats is sound" {
   set_time_limit(120s)
   size = Gauge { width: 2_000, height: 15_640 }
   work_through(Request { diameter: 750_720, gauge: size, tolerance: 99, seed: 561 })
@@ -231,7 +231,7 @@ test "any tolerance, in squat or lanky stitches, gives a sound pattern or none" 
   work_through(request) catch composer.NothingFits {} {}
 }
 
-test "so does any hand that she can measure" (
+test "any hand that she can measure gives a sound pattern or none" (
   hand: Hand,
   across: FewHeightsAcross,
   tolerance: Tolerance,
@@ -245,7 +245,7 @@ test "so does any hand that she can measure" (
 
 type Slightly = Int where 0 <= it <= 15
 
-test "so do the lowest stitches and shortest chains, which crowd the slip stitches most" (
+test "the low stitches and short chains that crowd slip stitches most give a sound pattern or none" (
   above_least: [Slightly; 3],
   cluster: hands.HalfToTwice,
   across: HeightsAcross,
@@ -279,7 +279,7 @@ test "symbols stand on their anchors in charts that once had them astray" {
   work_through(Request { diameter, gauge: Gauge { width: 2_000, height }, tolerance, seed })
 }
 
-test "so do those in short chains, between narrow clusters" {
+test "symbols stand on their anchors in short chains, between narrow clusters" {
   (diameter, height, treble, seed) =
     each((348_462, 8_000, 8_007, 625), (142_635, 5_412, 10_824, 718))
   size = Gauge {
@@ -293,7 +293,7 @@ test "so do those in short chains, between narrow clusters" {
   work_through(Request { diameter, gauge: size, tolerance: 99, seed })
 }
 
-test "and those in short arches, between tall single crochets" {
+test "symbols stand on their anchors in short arches, between tall single crochets" {
   size = Gauge { width: 2_000, height: 4_391, chain: 1_000, sc_height: 4_386, tr_height: 8_782 }
   work_through(Request { diameter: 192_928, gauge: size, tolerance: 5, seed: 211 })
 }
@@ -373,7 +373,7 @@ test "if her clusters are as wide as her dc, any design can be worked without th
   work_without_clusters(request) catch composer.NothingFits {} {}
 }
 
-test "in any other hand, it's refused only if it wouldn't lie flat" (
+test "whatever her clusters' width, a design is refused without them only if it wouldn't lie flat" (
   hand: Hand,
   cluster: hands.HalfToTwice,
   across: FewHeightsAcross,

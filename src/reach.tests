@@ -78,7 +78,7 @@ test "the thread reaches from a treble cluster down to a single crochet" {
 // A diameter, in dc heights. Levels take some rounds to drift apart.
 type ManyHeightsAcross = Int where 40 <= it <= 80
 
-test "it reaches from every stitch to the next, in any stitches and at any tolerance" (
+test "the thread reaches from every stitch to the next, in any stitches and at any tolerance" (
   width: Width,
   percent: UsualHeight,
   across: ManyHeightsAcross,
@@ -91,7 +91,7 @@ test "it reaches from every stitch to the next, in any stitches and at any toler
   expect_within_reach(request) catch composer.NothingFits {} { expect tolerance < 5 }
 }
 
-test "it reaches in the sizes that she measured" (
+test "the thread reaches from every stitch to the next in the sizes that she measured" (
   hand: Hand,
   across: ManyHeightsAcross,
   tolerance: Tolerance,

@@ -102,7 +102,7 @@ test "the ring and a round of clusters are measured in her own sizes" {
   expect (round.length, round.circumference()) == (48_000, 45_012)
 }
 
-test "so is an arch, whose span and height are each rounded down once" {
+test "an arch is measured in her own sizes, and its span and height are each rounded down once" {
   arch = Part.arch(5)
   expect (arch.width(her_hand), arch.height(her_hand)) == (6_800, 5_050)
 

@@ -48,7 +48,7 @@ test "a figure isn't crowded into a small space" {
   expect anchors(:each(trefoil(:cluster, 3)), [dc, :chain(3)]) == ["2: [1]"]
 }
 
-test "or into a stitch" {
+test "a figure isn't crowded into a stitch" {
   expect anchors(:each(fan(:double, 7)), [dc]) != []
   expect anchors(:each(fan(:double, 8)), [dc]) == []
 }
