@@ -1,6 +1,7 @@
 // The written pattern.
 import ./doily { Doily }
-import ./gauge { Gauge, Stitch, Unit }
+import ./gauge { Gauge, Stitch }
+import ./lengths { Unit }
 import ./motif { Part }
 import ./round { Round }
 import ./script { Move, Run, Script, runs }

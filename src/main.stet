@@ -4,8 +4,9 @@ import io
 import ./chart
 import ./composer { Request }
 import ./doily { Doily }
-import ./gauge { Gauge, Length, Measured, StitchSize }
+import ./gauge { Gauge, Measured }
 import ./instructions
+import ./lengths { Length, StitchSize }
 import ./plain
 import ./round { Tolerance }
 
@@ -52,33 +53,33 @@ const max_stitches_across = 1_500
 
 // Why these measurements must be a slip, if they are. It gives only the first reason.
 fn refusal(options: Options) -> LogLine? {
-  if options.height.microns <= options.width.microns {
+  if options.height.rounded.microns <= options.width.rounded.microns {
     return "doily: --height must be more than --width, since a double crochet is taller than it's wide; they may be swapped"
   }
 
-  width_refusal("--chain", options.chain, options.width.microns)
-    else width_refusal("--cluster-width", options.cluster_width, options.width.microns)
-    else sc_refusal(options.sc_height, options.height.microns)
-    else tr_refusal(options.tr_height, options.height.microns)
+  width_refusal("--chain", options.chain, options.width.rounded.microns)
+    else width_refusal("--cluster-width", options.cluster_width, options.width.rounded.microns)
+    else sc_refusal(options.sc_height, options.height.rounded.microns)
+    else tr_refusal(options.tr_height, options.height.rounded.microns)
     else diameter_refusal(options.diameter, options.gauge())
 }
 
 fn width_refusal(option: Str, given: StitchSize?, width: Measured) -> LogLine? {
-  StitchSize { microns, unit, .. } = try given
+  Length { microns, unit } = try given?.rounded
   (least, most) = (width.ceil_div(2), 2 * width)
   if least <= microns <= most { return none }
   "doily: {option} must be from half of --width ({unit.show_exactly(least)}) to twice it ({unit.show_exactly(most)})"
 }
 
 fn sc_refusal(given: StitchSize?, height: Measured) -> LogLine? {
-  StitchSize { microns, unit, .. } = try given
+  Length { microns, unit } = try given?.rounded
   least = height.ceil_div(5)
   if least <= microns < height { return none }
   "doily: --sc-height must be at least a fifth of --height ({unit.show_exactly(least)}), and less than it ({unit.show_exactly(height)})"
 }
 
 fn tr_refusal(given: StitchSize?, height: Measured) -> LogLine? {
-  StitchSize { microns, unit, .. } = try given
+  Length { microns, unit } = try given?.rounded
   if height < microns <= 2 * height { return none }
   "doily: --tr-height must be more than --height ({unit.show_exactly(height)}), and at most twice it ({unit.show_exactly(2 * height)})"
 }
@@ -97,12 +98,12 @@ fn Options.cluster_size(self) -> StitchSize? { (try @cluster_width).rounded_like
 
 fn Options.gauge(self) -> Gauge {
   Gauge {
-    width: @width.microns,
-    height: @height.microns,
-    chain: @chain_size()?.microns,
-    cluster_width: @cluster_size()?.microns,
-    sc_height: @sc_height?.microns,
-    tr_height: @tr_height?.microns,
+    width: @width.rounded.microns,
+    height: @height.rounded.microns,
+    chain: @chain_size()?.rounded.microns,
+    cluster_width: @cluster_size()?.rounded.microns,
+    sc_height: @sc_height?.rounded.microns,
+    tr_height: @tr_height?.rounded.microns,
   }
 }
 
@@ -138,25 +139,27 @@ fn what_to_try(tolerance: Tolerance) -> LogLine {
 }
 
 spec fn is_believable(options: Options) -> Bool {
-  (width, height) = (options.width.microns, options.height.microns)
+  (width, height) = (options.width.rounded.microns, options.height.rounded.microns)
   width < height
-    and (if options.chain is some(size) { width <= 2 * size.microns <= 4 * width })
-    and (if options.cluster_width is some(size) { width <= 2 * size.microns <= 4 * width })
-    and (if options.sc_height is some(size) { height <= 5 * size.microns < 5 * height })
-    and (if options.tr_height is some(size) { height < size.microns <= 2 * height })
+    and (if options.chain is some(size) { width <= 2 * size.rounded.microns <= 4 * width })
+    and (if options.cluster_width is some(size) { width <= 2 * size.rounded.microns <= 4 * width })
+    and (if options.sc_height is some(size) { height <= 5 * size.rounded.microns < 5 * height })
+    and (if options.tr_height is some(size) { height < size.rounded.microns <= 2 * height })
     and options.diameter.microns <= 1500 * width
-    and (if options.chain_size() is some(size) { options.diameter.microns <= 1500 * size.microns })
+    and (if options.chain_size() is some(size) {
+      options.diameter.microns <= 1500 * size.rounded.microns
+    })
 }
 
 spec fn is_as_asked(piece: Doily, options: Options) -> Bool {
-  piece.gauge.width == options.width.microns
-    and piece.gauge.height == options.height.microns
-    and piece.gauge.chain == options.chain_size()?.microns
-    and piece.gauge.cluster_width == options.cluster_size()?.microns
-    and piece.gauge.sc_height == options.sc_height?.microns
-    and piece.gauge.tr_height == options.tr_height?.microns
+  piece.gauge.width == options.width.rounded.microns
+    and piece.gauge.height == options.height.rounded.microns
+    and piece.gauge.chain == options.chain_size()?.rounded.microns
+    and piece.gauge.cluster_width == options.cluster_size()?.rounded.microns
+    and piece.gauge.sc_height == options.sc_height?.rounded.microns
+    and piece.gauge.tr_height == options.tr_height?.rounded.microns
     and piece.tolerance == options.tolerance
-    and (2 * piece.radius() - options.diameter.microns).abs() <= options.height.microns
+    and (2 * piece.radius() - options.diameter.microns).abs() <= options.height.rounded.microns
     and if options.without_clusters {
       every worked in piece.rounds { plain.has_no_clusters(worked) }
     }

@@ -1,8 +1,9 @@
 // These tests run the real main on a simulated machine.
 import server/scenarios { read_file, run_command }
 import ./chart_reader
-import ./gauge { Measured, Unit }
+import ./gauge { Measured }
 import ./hands { Hand }
+import ./lengths { Unit }
 
 fn with_tool(scene: fn()) {
   scenarios.run(main, autostart: false, files: [("old.svg", "old")], scene)

@@ -5,9 +5,10 @@ import ./chart_reader
 import ./composer { Request }
 import ./crocheter { Worked }
 import ./doily { Doily, NeedsClusters }
-import ./gauge { Gauge, Measured, Unit }
+import ./gauge { Gauge, Measured }
 import ./hands { Hand, Sizes, UsualHeight, Width, her_hand, thread }
 import ./instructions
+import ./lengths { Unit }
 import ./placement { Place }
 import ./reach
 import ./round { Tolerance }
