@@ -3,7 +3,8 @@ import server/scenarios { read_file, run_command }
 import ./chart_reader
 import ./gauge { Measured }
 import ./hands { Hand }
-import ./lengths { Unit }
+import ./lengths { Length, Unit }
+import ./round { Tolerance }
 
 fn with_tool(scene: fn()) {
   scenarios.run(main, autostart: false, files: [("old.svg", "old")], scene)
