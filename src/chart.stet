@@ -6,6 +6,7 @@ import ./doily { Doily }
 import ./gauge { Gauge }
 import ./marks { Mark, Rim, Spot }
 import ./symbols { Symbol }
+import ./title { Title }
 
 // The picture's units in one stitch width. The shapes below are drawn to this scale.
 const scale = 10.0
@@ -156,12 +157,12 @@ fn draw_key(used: [Symbol]) -> List<Html> {
 }
 
 // In the widest of the usual serif fonts, a title's characters average under 3/5 of its size.
-fn title_size(title: Str, may_shrink: Bool) -> Int {
+fn title_size(title: Title) -> Int {
   (full, room) = (24, (page - 2 * margin) * 5 / 3)
-  if may_shrink and full * title.size > room { room / title.size } else { full }
+  if title.may_shrink and full * title.text.size > room { room / title.text.size } else { full }
 }
 
-pub fn svg(piece: Doily, title: Str, may_shrink_title: Bool = true) -> Text {
+pub fn svg(piece: Doily, title: Title) -> Text {
   used = symbols.used_in(piece.rounds)
   key_top = page + 50
   height = key_top + used.size.ceil_div(key_columns) * key_row
@@ -172,9 +173,9 @@ pub fn svg(piece: Doily, title: Str, may_shrink_title: Bool = true) -> Text {
   picture: Html = """
     <svg xmlns="http://www.w3.org/2000/svg" viewBox="0 0 {page} {height}" font-family="Georgia, serif"
       fill="none" stroke-width="1.1" stroke-linecap="round">
-    <title>{title}</title>
+    <title>{title.text}</title>
     <rect width="{page}" height="{height}" fill="{paper}"/>
-    <text x="{page / 2}" y="44" font-size="{title_size(title, may_shrink_title)}" text-anchor="middle" fill="{inks[0]}">{title}</text>
+    <text x="{page / 2}" y="44" font-size="{title_size(title)}" text-anchor="middle" fill="{inks[0]}">{title.text}</text>
     <g transform="translate({page / 2} {page / 2 + 34}) scale({zoom.to_fixed(6)})">
     {draw_rounds(piece)}
     </g>

@@ -24,7 +24,7 @@ test "a round's symbols are drawn, with its beginning and its join" {
 }
 
 test "the key has only the symbols that are used" {
-  picture = svg(cluster_center(), "Doily")
+  picture = svg(cluster_center(), Title { text: "Doily", may_shrink: true })
   expect picture.contains("3-dc cluster (cl)") and not picture.contains("treble")
 }
 
@@ -99,7 +99,7 @@ test "the ring and each symbol are to scale in her own sizes" {
     groups: [Group { anchor: 0, figure: fan(:single, 1), link: :arch(6) }],
   })
 
-  picture = svg(piece, "")
+  picture = svg(piece, Title { text: "", may_shrink: true })
 
   ring = 8 * chain * 113 / 710
   link = last_sign(picture, "ring", "ch")
@@ -122,12 +122,11 @@ test "the ring and each symbol are to scale in her own sizes" {
 }
 
 test "a title with her sizes fits the page, and is no smaller than it has to be" {
-  title = each(
+  text = each(
     "Doily no. 1: 9cm, in stitches of 2mm by 5mm, ch 2mm",
     "Doily no. 1: 30cm, in stitches of 2mm by 5mm, ch 1.7mm, cl 2.6mm, sc 2.5mm, tr 7.5mm",
     "Doily no. -9223372036854775808: 99999.999mm, in stitches of 2000.001mm by 5000.001mm, ch 1700.001mm, cl 2600.001mm, sc 2500.001mm, tr 10000.001mm",
   )
-  expect 0.6
-    < chart_reader.title_share(svg(cluster_center(Gauge { ..thread, chain: 2_000 }), title))
-    < 0.96
+  picture = svg(cluster_center(), Title { text, may_shrink: true })
+  expect 0.6 < chart_reader.title_share(picture) < 0.96
 }

@@ -9,6 +9,7 @@ import ./doily { Doily }
 import ./instructions
 import ./options { Options }
 import ./refusals
+import ./title { Title }
 
 fn standard_output() -> Path { "/dev/stdout" }
 
@@ -18,13 +19,13 @@ fn is_being_printed_to(path: Path) -> Bool {
 }
 
 // The chart is of the doily that she asked for, and goes where she asked.
-claim before chart.svg(piece, _, _) {
+claim before chart.svg(piece, _) {
   any cli.read<Options>(_, _, _, _, _) returned options { is_as_asked(piece, options) }
 }
 
 claim before io.save(path, saved, _) {
   (any cli.read<Options>(_, _, _, _, _) returned options { path == options.chart.path() })
-    and any chart.svg(_, _, _) returned picture { saved == picture.bytes }
+    and any chart.svg(_, _) returned picture { saved == picture.bytes }
 }
 
 // Clusters are only replaced if she asked, and then in the design that the search found.
@@ -33,14 +34,14 @@ claim before Doily.without_clusters(design) {
     and any composer.compose(_) returned found { found == design }
 }
 
-claim before chart.svg(piece, _, _) {
+claim before chart.svg(piece, _) {
   (any composer.compose(_) returned found { found == piece })
     or any Doily.without_clusters(_) returned replaced { replaced == piece }
 }
 
 // The instructions are for that same doily, in her unit, and are only printed once it's saved.
 claim before instructions.write(piece, title, unit) {
-  (any chart.svg(drawn, heading, _) returned _ { drawn == piece and heading == title })
+  (any chart.svg(drawn, heading) returned _ { drawn == piece and heading.text == title })
     and any cli.read<Options>(_, _, _, _, _) returned options { unit == options.diameter.unit }
 }
 
@@ -107,12 +108,12 @@ fn main() -> u8 {
     }
   }
 
-  title = options.title(request.seed)
-  io.save(options.chart.path(), chart.svg(piece, title, options.may_shrink_title())) catch e {
+  title = Title(options, request.seed)
+  io.save(options.chart.path(), chart.svg(piece, title)) catch e {
     return io.report(3, "doily: couldn't save the chart: {e}")
   }
 
-  io.write_stdout(instructions.write(piece, title, options.diameter.unit)) catch e {
+  io.write_stdout(instructions.write(piece, title.text, options.diameter.unit)) catch e {
     return io.report(3, "doily: the instructions are incomplete: {e}")
   }
 

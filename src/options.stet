@@ -50,25 +50,3 @@ pub fn Options.gauge(self) -> Gauge {
     tr_height: @tr_height?.rounded.microns,
   }
 }
-
-// It has every option that shapes the pattern, so that she can make that again from it alone.
-pub fn Options.title(self, seed: Int) -> Text {
-  var title = "Doily no. {seed}: {@diameter}, in stitches of {@width} by {@height}"
-  for (stitch, given) in [
-    ("ch", @chain_size()),
-    ("cl", @cluster_size()),
-    ("sc", @sc_height),
-    ("tr", @tr_height),
-  ] {
-    if given is some(size) { title.add(", {stitch} {size}") }
-  }
-
-  if @tolerance != usual_tolerance { title.add(", tolerance {@tolerance}") }
-  if @without_clusters { title.add(", without clusters") }
-  title
-}
-
-// A chart with none of these options has to stay as it always was, however long its title.
-pub fn Options.may_shrink_title(self) -> Bool {
-  @without_clusters or @gauge().is_detailed() or @tolerance != usual_tolerance
-}

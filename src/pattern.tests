@@ -12,6 +12,9 @@ import ./lengths { Unit }
 import ./placement { Place }
 import ./reach
 import ./round { Tolerance }
+import ./title { Title }
+
+const untitled = Title { text: "", may_shrink: true }
 
 const full_names: List<(Text, Text)> = [
   ("ch", "chain"),
@@ -138,7 +141,7 @@ fn work_through(request: Request, unit: Unit = :cm) {
 }
 
 fn expect_sound(piece: Doily, request: Request, unit: Unit) {
-  svg = chart.svg(piece, "")
+  svg = chart.svg(piece, untitled)
   text = instructions.write(piece, "", unit)
   expect text.contains("Ring: Ch {piece.ring_chains}, join")
   expect drawn(svg, "ring") == List<Text>.filled(piece.ring_chains, "ch") + ["sl st"]
@@ -316,7 +319,7 @@ test "a round's three slip stitches are three dots, even where a short sc is joi
   (seed, number) = each((446, 8), (145, 10), (197, 8))
   svg = chart.svg(
     composer.compose(Request { diameter: 280_000, gauge: size, tolerance: 5, seed }),
-    "",
+    untitled,
   )
   signs = chart_reader.signs(svg, "round-{number}")
   expect signs.count(sign => sign.name == "sl st") == 3
@@ -400,7 +403,7 @@ test "everyday doilies, whose petals end in clusters, can be worked without them
 fn everyday_chart() -> Text {
   chart.svg(
     composer.compose(Request { diameter: 200_000, gauge: thread, tolerance: 5, seed: 1 }),
-    "",
+    untitled,
   )
 }
 
