@@ -56,7 +56,7 @@ claim before io.save(path, _, _) {
     or any io.stat(looked_at) returned found { looked_at == path and found?.kind != :file }
 }
 
-fn main() -> u8 {
+pub fn main() -> u8 {
   // Success means a whole pattern.
   claim if result == 0 {
     io.save returned _

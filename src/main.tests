@@ -1,16 +1,11 @@
 // These tests run the real main on a simulated machine.
 import server/scenarios { read_file, run_command }
 import ./chart_reader
+import ./command { Swatch, dc_sizes, own_sizes, reason_for, with_tool }
 import ./gauge { Measured }
 import ./hands { Hand }
 import ./lengths { Length, Unit }
 import ./round { Tolerance }
-
-fn with_tool(scene: fn()) {
-  scenarios.run(main, autostart: false, files: [("old.svg", "old")], scene)
-}
-
-const dc_sizes = "--width 2mm --height 5mm"
 
 test "it saves a chart and prints instructions, under one title" with scenarios {
   with_tool(() => {
@@ -75,66 +70,6 @@ test "if nothing fits, nothing is written" with scenarios {
   })
 }
 
-const too_tight = "doily: found no flat doily of that size in those stitches; your --tolerance may be too tight, so try 5 or more\n"
-const plain_advice = "; leave out --cluster-width for a design that suits plain stitches; other seeds are often refused too\n"
-
-test "she isn't sent to another seed where hardly any would do" with scenarios {
-  (options, ending) = each(
-    ("--tolerance 1", too_tight),
-    ("--cluster-width 2.6cm/10 --without-clusters", plain_advice),
-  )
-  with_tool(() => {
-    run = run_command("--diameter 20cm {dc_sizes} {options} --seed 1 --chart new.svg")
-    expect run.exit_code == 1 and run.stdout == "" and read_file("new.svg") is none
-    expect run.stderr.ends_with(ending)
-  })
-}
-
-test "whenever nothing fits, a tolerance under 5 is blamed, and no other" with scenarios {
-  set_time_limit(120s)
-  others = each("", own_sizes, "--without-clusters", "{own_sizes} --without-clusters")
-  usual = "doily: found no flat doily of that size in those stitches; check the measurements, or try a larger or smaller --diameter, a wider --tolerance or another --seed\n"
-  with_tool(() => {
-    for tolerance in 1..=99 {
-      run = run_command(
-        "--diameter 1mm {dc_sizes} {others} --tolerance {tolerance} --chart old.svg"
-      )
-      expect run.exit_code == 1 and run.stdout == "" and read_file("old.svg") == "old"
-      expect run.stderr == if tolerance < 5 { too_tight } else { usual }
-    }
-  })
-}
-
-test "a tight tolerance is blamed whether the doily is too small for it or too large"
-    with scenarios {
-  set_time_limit(120s)
-  centimeters = each(1, 2, 100, 300)
-  with_tool(() => {
-    options = "{dc_sizes} --tolerance 2 --seed 1 --chart a.svg"
-    expect run_command("--diameter 10cm {options}").exit_code == 0
-
-    run = run_command("--diameter {centimeters}cm {options}")
-    expect run.exit_code == 1 and run.stderr == too_tight
-  })
-}
-
-test "whenever a design needs its clusters, the advice gets her a doily without them" (
-  percent: hands.HalfToTwice,
-  seed: Int,
-) with scenarios {
-  set_time_limit(120s)
-  options = "--diameter 10cm {dc_sizes} --without-clusters --seed {seed} --chart a.svg"
-  with_tool(() => {
-    run = run_command("{options} --cluster-width {2 * percent}mm/100")
-    if run.exit_code == 0 { return }
-
-    expect run.exit_code == 1
-      and run.stderr.ends_with(plain_advice)
-      and not run.stderr.contains("--seed")
-    expect run_command(options).exit_code == 0
-  })
-}
-
 test "a wrong option is named" with scenarios {
   (arguments, option) = each(
     ("--diameter 30", "--diameter"),
@@ -174,14 +109,6 @@ test "a chart that can't be saved, or an option that can't be read, gets its exa
   })
 }
 
-// Returns the reason for a refusal, which has to leave the chart's file as it was.
-fn reason_for(measurements: Str) -> Text {
-  run = run_command("{measurements} --chart {each("old.svg", "new.svg")}")
-  expect run.exit_code == 2 and run.stdout == ""
-  expect read_file("old.svg") == "old" and read_file("new.svg") is none
-  run.stderr
-}
-
 test "a swatch's length and count make the same pattern as one stitch's size" with scenarios {
   with_tool(() => {
     run = run_command("--diameter 4in --width 1in/12 --height 5cm/10 --seed 7 --chart a.svg")
@@ -202,66 +129,6 @@ test "a wrong count is refused, and the diameter takes none" with scenarios {
     expect reason_for(measurements).contains("{option} must be a length")
   })
 }
-
-test "a stitch that's no taller than it's wide may have been swapped" with scenarios {
-  measurements = each(
-    "--diameter 17.5mm --width 2mm --height 0.7mm --tolerance 25 --seed 261",
-    "--diameter 20cm --width 0.1in --height 2.54mm --seed 1",
-    "--diameter 20cm --width 2mm --height 2.0004mm --seed 1",
-    "--diameter 1000cm --width 5mm --height 2mm --seed 1",
-  )
-  with_tool(() => {
-    reason = reason_for(measurements)
-    expect reason.contains("--width") and reason.contains("--height") and reason.contains("swapped")
-  })
-}
-
-test "a stitch that's a micrometer taller than it's wide is accepted" with scenarios {
-  with_tool(() => {
-    run = run_command("--diameter 1mm --width 2mm --height 2.001mm --seed 1 --chart a.svg")
-    expect run.exit_code == 1 and run.stdout == "" and run.stderr.contains("found no flat doily")
-  })
-}
-
-test "a diameter of over 1500 stitch widths is refused, with the largest there can be"
-    with scenarios {
-  (diameter, largest) =
-    each(("200in", "118.11024in"), ("300.0001cm", "300cm"), ("10000cm", "300cm"))
-  with_tool(() => {
-    reason = reason_for("--diameter {diameter} {dc_sizes} --seed 1")
-    expect reason.contains(" 1500 ") and reason.contains(" {largest} ")
-  })
-}
-
-test "a diameter of exactly 1500 stitch widths is allowed, to the nearest micrometer"
-    with scenarios {
-  diameter = each("300cm", "300.00004cm", "118.11024in")
-  with_tool(() => {
-    run = run_command("--diameter {diameter} --width 2mm --height 400cm --seed 1 --chart a.svg")
-    expect run.exit_code == 1 and run.stdout == "" and run.stderr.contains("found no flat doily")
-  })
-}
-
-type LimitingWidth = Int where 100 <= it <= 66_666  // No length is too large for a wider stitch.
-
-test "the largest diameter that's named is in her unit, and is accepted" (
-  width: LimitingWidth,
-  unit: Unit,
-) with scenarios {
-  set_time_limit(120s)
-  stitch = Length { microns: width, unit: :mm }
-  others = "--width {stitch} --height 10000cm"  // No doily fits, so the search is quick.
-  with_tool(() => {
-    reason =
-      reason_for("--diameter {Length { microns: Measured(1500 * width + 1), unit }} {others}")
-    named =
-      reason.words().first_where(word => Length.read(word) is not none) else panic("it names one")
-    expect Length.read(named) == Length { microns: Measured(1500 * width), unit }
-    expect run_command("--diameter {named} {others} --chart a.svg").exit_code == 1
-  })
-}
-
-const own_sizes = "--tr-height 7.5mm --sc-height 2.5mm --cluster-width 2.6mm --chain 1.7mm"
 
 test "the title adds just the sizes that she gave, for one stitch and in her units" with scenarios {
   (arguments, title) = each(
@@ -354,23 +221,6 @@ test "a chain is only rounded as the width was if it's the same length" with sce
     )
     expect run.stdout.lines()[0].ends_with(", ch {shown}")
   })
-}
-
-type Count = Int where 1 <= it <= 1_000
-
-// How she writes a size down.
-data Swatch { unit: Unit, count: Count }
-
-// A whole number of billionths of an inch can be written exactly in every unit.
-fn Swatch.of(self, billionths: Int) -> Text {
-  length = billionths * @count
-  (digits, places, suffix) = match @unit {
-    :inch => (length, 9, "in")
-    :mm => (254 * length, 10, "mm")
-    :cm => (254 * length, 11, "cm")
-  }
-
-  "{digits / 10.pow(places)}.{(digits % 10.pow(places)).zero_pad(places)}{suffix}/{@count}"
 }
 
 type Microns = Int where 0 <= it <= 500
@@ -497,77 +347,6 @@ test "both titles add a tolerance that isn't 5, after her sizes" with scenarios 
     run = run_command("--diameter 20cm {dc_sizes} --seed 1 {options} --chart a.svg")
     expect run.exit_code == 0 and run.stdout.lines()[0] == title
     expect read_file("a.svg") is some(picture) and picture.count(">{title}<") == 2
-  })
-}
-
-test "a size that's out of proportion is refused, with its limits" with scenarios {
-  (option, sizes, limits) = each(
-    ("--chain", ["0.999mm", "4.001mm"], "from half of --width (1mm) to twice it (4mm)"),
-    ("--cluster-width", ["9.99mm/10", "4.001mm"], "from half of --width (1mm) to twice it (4mm)"),
-    (
-      "--sc-height",
-      ["0.999mm", "5mm"],
-      "at least a fifth of --height (1mm), and less than it (5mm)",
-    ),
-    ("--tr-height", ["5mm", "10.001mm"], "more than --height (5mm), and at most twice it (10mm)"),
-  )
-  with_tool(() => {
-    expect reason_for("--diameter 20cm {dc_sizes} {option} {each(sizes)}")
-      == "doily: {option} must be {limits}\n"
-  })
-}
-
-test "a limit is exact, even between two micrometers or outside a length's range" with scenarios {
-  (measurements, limit) = each(
-    ("--width 2.001mm --height 5mm --chain 1mm", "(1.001mm)"),
-    ("--width 2mm --height 5.001mm --sc-height 1mm", "(1.001mm)"),
-    ("--width 0.1mm --height 5mm --chain 1mm", "(0.05mm)"),
-    ("--width 2mm --height 10000cm --tr-height 1cm", "(20000cm)"),
-  )
-  with_tool(() => {
-    expect reason_for("--diameter 10cm {measurements}").contains(limit)
-  })
-}
-
-test "each size can be at its limit" with scenarios {
-  measurements = each(
-    "--diameter 1mm {dc_sizes} --chain 1mm --cluster-width 4mm --sc-height 1mm --tr-height 10mm",
-    "--diameter 1mm {dc_sizes} --chain 4mm --cluster-width 1mm --sc-height 4.999mm --tr-height 5.001mm",
-    "--diameter 240cm --width 2mm --height 400cm --chain 1.6mm",
-  )
-  with_tool(() => {
-    run = run_command("{measurements} --seed 1 --chart a.svg")
-    expect run.exit_code == 1 and run.stdout == "" and run.stderr.contains("found no flat doily")
-  })
-}
-
-test "only the first of several slips is reported" with scenarios {
-  (measurements, start) = each(
-    ("--diameter 20cm --width 5mm --height 2mm --tr-height 1mm/11", "--tr-height must be a length"),
-    (
-      "--diameter 20cm --width 1in/12 --height 2.117mm --chain 17mm",
-      "--height must be more than --width",
-    ),
-    ("--diameter 20cm {dc_sizes} --cluster-width 4.001mm --chain 0.999mm", "--chain"),
-    ("--diameter 20cm {dc_sizes} --sc-height 6mm --cluster-width 4.001mm", "--cluster-width"),
-    ("--diameter 20cm {dc_sizes} --tr-height 4mm --sc-height 5cm/10", "--sc-height"),
-    ("--diameter 1000cm {dc_sizes} --tr-height 10.001mm", "--tr-height"),
-  )
-  with_tool(() => {
-    reason = reason_for("{measurements} --seed 1")
-    expect reason.starts_with("doily: {start}") and reason.count("doily:") == 1
-  })
-}
-
-test "the diameter is at most 1500 chains or stitch widths, whichever is less" with scenarios {
-  (measurements, largest) = each(
-    ("--diameter 241cm --width 2cm/10 --height 5mm --chain 4.8cm/30", "chains, which is 240cm"),
-    ("--diameter 2400.001mm {dc_sizes} --chain 1.6mm", "chains, which is 2400mm"),
-    ("--diameter 400cm {dc_sizes} --chain 1.6mm", "chains, which is 240cm"),
-    ("--diameter 301cm {dc_sizes} --chain 2.5mm", "stitch widths, which is 300cm"),
-  )
-  with_tool(() => {
-    expect reason_for("{measurements} --seed 1").contains(" 1500 {largest} ")
   })
 }
 
