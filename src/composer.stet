@@ -99,7 +99,7 @@ fn grow(edit piece: Doily, diameter: Int, history: [Stage], edit rng: Rng) -> St
 fn weight(band: Band, history: [Stage], size: Gauge) -> F64 {
   // Her own sizes can leave circles that no other band fits. The estimates need no loops, and their
   // seeds have to go on giving the same doilies.
-  if band is :loops and size.is_as_estimated() { return 0.0 }
+  if band is :loops and not size.has_own_sizes() { return 0.0 }
 
   band.appeal * 0.03.powi(history.last_items(4).count(stage => stage.band == band))
 }

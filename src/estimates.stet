@@ -3,15 +3,9 @@
 import ./gauge { Gauge, Measured }
 import ./motif { Edge, Levels, Motif, Part, anchors_of, parts_of }
 
-// An estimate stands in for a size that she left out.
+// An estimate stands in for a size that the gauge doesn't hold. asked.stet says which those are.
 spec fn measured_or(measured: Measured?, estimate: Int) -> Int {
   if measured is some(size) { size } else { estimate }
-}
-
-// It also stands in for a height that's within 2 micrometers of it.
-spec fn height_or(measured: Measured?, estimate: Int) -> Int {
-  size = measured_or(measured, estimate)
-  if estimate - 2 <= size <= estimate + 2 { estimate } else { size }
 }
 
 spec fn one_chain(gauge: Gauge) -> Int { measured_or(gauge.chain, gauge.width) }
@@ -27,11 +21,11 @@ spec fn length_of(part: Part, gauge: Gauge) -> Int {
 }
 
 spec fn height_of(part: Part, gauge: Gauge) -> Int {
-  single = height_or(gauge.sc_height, 4 * gauge.height / 10)
+  single = measured_or(gauge.sc_height, 4 * gauge.height / 10)
   match part {
     :stitch(:single) => single
     :stitch(:double | :cluster) => gauge.height
-    :stitch(:treble | :treble_cluster) => height_or(gauge.tr_height, 14 * gauge.height / 10)
+    :stitch(:treble | :treble_cluster) => measured_or(gauge.tr_height, 14 * gauge.height / 10)
     :arch(chains) => single + 3 * chains * one_chain(gauge) / 10
     :chain(_) | :picot => 0
   }

@@ -16,7 +16,8 @@ pub fn Stitch.plain(self) -> Stitch {
   }
 }
 
-// The size of one double crochet, and whichever other sizes she measured. The rest are estimated.
+// The size of one double crochet, and her own sizes: those that she measured, and that don't equal
+// their estimates. The rest are estimated.
 pub data Gauge {
   width: Measured,
   height: Measured,
@@ -35,54 +36,15 @@ pub fn Gauge.width_of(self, stitch: Stitch) -> Int {
   }
 }
 
-// A height, the double crochet's and the estimate are each rounded, which can put a height this
-// many micrometers from an estimate that it really equals.
-const rounding_slack = 2
-
-fn own_or_estimated(measured: Measured?, estimate: Int) -> Int {
-  if measured is some(own) and (own - estimate).abs() > rounding_slack { own } else { estimate }
-}
-
 pub fn Gauge.height_of(self, stitch: Stitch) -> Int {
   match stitch {
-    :single => own_or_estimated(@sc_height, @height * 2 / 5)
+    :single => @sc_height else (@height * 2 / 5)
     :double | :cluster => @height
-    :treble | :treble_cluster => own_or_estimated(@tr_height, @height * 7 / 5)
+    :treble | :treble_cluster => @tr_height else (@height * 7 / 5)
   }
 }
 
-// Whether she measured anything but the double crochet.
-pub fn Gauge.is_detailed(self) -> Bool { self != Gauge { width: @width, height: @height } }
-
-// Whether every size, measured or not, is just what would be estimated from the double crochet.
-pub fn Gauge.is_as_estimated(self) -> Bool {
-  plain = Gauge { width: @width, height: @height }
-  @chain_length() == plain.chain_length()
-    and Stitch.all.all(
-      stitch => @width_of(stitch) == plain.width_of(stitch)
-        and @height_of(stitch) == plain.height_of(stitch)
-    )
-}
-
-// Whether `microns` is under 0.6 from `length / count`. That allows for a size's number being
-// rounded to six places before it's rounded to a micrometer.
-spec fn is_rounded_from(microns: Int, length: Int, count: Int) -> Bool {
-  10 * (microns * count - length).abs() < 6 * count
-}
-
-// Whatever her dc's true height, rounding can't make exactly 0.4 or 1.4 of it a size of her own.
-pub proof fn exact_shares_are_estimates(size: Gauge, length: Int, count: Int) {
-  require count > 0, is_rounded_from(size.height, length, count)
-
-  spec plain = Gauge { width: size.width, height: size.height }
-  claim if size.sc_height is some(given) and is_rounded_from(given, 4 * length, 10 * count) {
-    size.height_of(:single) == plain.height_of(:single)
-  }
-
-  claim if size.tr_height is some(given) and is_rounded_from(given, 14 * length, 10 * count) {
-    size.height_of(:treble) == plain.height_of(:treble)
-  }
-}
+pub fn Gauge.has_own_sizes(self) -> Bool { self != Gauge { width: @width, height: @height } }
 
 // A size in stitch widths.
 pub fn Gauge.in_widths(self, microns: Int) -> F64 { F64(microns) / F64(@width) }

@@ -48,15 +48,6 @@ pub fn Hand.gauge(self) -> Gauge {
 // Her sizes in micrometers, with README.md's estimates for those that she left out.
 pub data Sizes { width: F64, height: F64, chain: F64, cluster: F64, single: F64, treble: F64 }
 
-// A height within 2 micrometers of its estimate counts as left out.
-fn height_or(given: Measured?, tenths: Int) -> F64 {
-  if given is some(microns) and (microns - tenths / 10).abs() > 2 {
-    F64(microns)
-  } else {
-    F64(tenths) / 10.0
-  }
-}
-
 pub fn sizes(size: Gauge) -> Sizes {
   (width, height) = (F64(size.width), F64(size.height))
   Sizes {
@@ -64,7 +55,7 @@ pub fn sizes(size: Gauge) -> Sizes {
     height,
     chain: size.chain.map(microns => F64(microns)) else width,
     cluster: size.cluster_width.map(microns => F64(microns)) else width,
-    single: height_or(size.sc_height, 4 * size.height),
-    treble: height_or(size.tr_height, 14 * size.height),
+    single: size.sc_height.map(microns => F64(microns)) else (0.4 * height),
+    treble: size.tr_height.map(microns => F64(microns)) else (1.4 * height),
   }
 }

@@ -7,12 +7,13 @@ import ./round { Round }
 import ./script { Move, Run, Script, runs }
 import ./symbols { Symbol }
 
-pub fn write(piece: Doily, title: Str, unit: Unit) -> Text {
+// The Gauge line has just the double crochet's size, unless `lists_every_size`.
+pub fn write(piece: Doily, title: Str, unit: Unit, lists_every_size: Bool) -> Text {
   var text = """
     {title}
 
     Size: about {unit.show(piece.diameter())} across, in {piece.rounds.size} rounds.
-    Gauge: {swatches(piece.gauge, unit)}
+    Gauge: {swatches(piece.gauge, unit, lists_every_size)}
     Flatness: each round's estimated length is within {piece.tolerance}% of its circle.
 
     Stitches (US terms)
@@ -42,9 +43,9 @@ pub fn write(piece: Doily, title: Str, unit: Unit) -> Text {
     + "\nFasten off and weave in the ends. Dampen the doily, and pin it out by its picots to dry.\n"
 }
 
-fn swatches(size: Gauge, unit: Unit) -> Text {
+fn swatches(size: Gauge, unit: Unit, lists_every_size: Bool) -> Text {
   (width, height) = (unit.show(10 * size.width), unit.show(10 * size.height))
-  if not size.is_detailed() {
+  if not lists_every_size {
     return "10 dc or 10 ch are {width} long, and 10 rows of dc are {height} high."
   }
 

@@ -77,11 +77,3 @@ fn read_divided(text: Str, count: Count) -> StitchSize? {
     unrounded: in_full * F64(unit.microns) / F64(count),
   }
 }
-
-// Floats can put two equal lengths this many micrometers apart.
-const float_slack = 1e-7
-
-pub fn StitchSize.rounded_like(self, other: StitchSize) -> StitchSize {
-  if (@unrounded - other.unrounded).abs() >= float_slack { return self }
-  StitchSize { ..self, rounded: Length { ..@rounded, microns: other.rounded.microns } }
-}

@@ -2,7 +2,7 @@
 import cli
 import io
 import ./advice
-import ./asked { is_as_asked, is_believable }
+import ./asked { gives_dc_alone, is_as_asked, is_believable }
 import ./chart
 import ./composer { Request }
 import ./doily { Doily }
@@ -40,9 +40,11 @@ claim before chart.svg(piece, _) {
 }
 
 // The instructions are for that same doily, in her unit, and are only printed once it's saved.
-claim before instructions.write(piece, title, unit) {
+claim before instructions.write(piece, title, unit, lists_every_size) {
   (any chart.svg(drawn, heading) returned _ { drawn == piece and heading.text == title })
-    and any cli.read<Options>(_, _, _, _, _) returned options { unit == options.diameter.unit }
+    and any cli.read<Options>(_, _, _, _, _) returned options {
+      unit == options.diameter.unit and lists_every_size != gives_dc_alone(options)
+    }
 }
 
 claim before io.write_stdout(_) { io.save returned _ }
@@ -60,7 +62,7 @@ pub fn main() -> u8 {
   // Success means a whole pattern.
   claim if result == 0 {
     io.save returned _
-      and any instructions.write(_, _, _) returned text { io.printed() == text.bytes }
+      and any instructions.write(_, _, _, _) returned text { io.printed() == text.bytes }
   }
 
   claim chart.svg.calls.size <= 1
@@ -113,7 +115,9 @@ pub fn main() -> u8 {
     return io.report(3, "doily: couldn't save the chart: {e}")
   }
 
-  io.write_stdout(instructions.write(piece, title.text, options.diameter.unit)) catch e {
+  written =
+    instructions.write(piece, title.text, options.diameter.unit, options.gives_optional_size())
+  io.write_stdout(written) catch e {
     return io.report(3, "doily: the instructions are incomplete: {e}")
   }
 

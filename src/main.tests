@@ -1,6 +1,6 @@
 // What a run saves and prints, and what it leaves alone when it fails.
 import server/scenarios { read_file, run_command }
-import ./command { Swatch, dc_sizes, own_sizes, reason_for, with_tool }
+import ./command { dc_sizes, with_tool }
 
 test "a run saves a chart and prints instructions, under one title" with scenarios {
   with_tool(() => {

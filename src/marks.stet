@@ -67,7 +67,7 @@ pub type Rim {
 
 // With only estimates to go by, a single crochet is a small cross of this length, whatever its
 // height.
-const plain_cross = 0.65
+const small_cross = 0.65
 
 // How far a symbol is stretched to suit her sizes: a chain in length, a cluster in width, and a
 // single crochet in height.
@@ -76,8 +76,8 @@ pub fn stretch(symbol: Symbol, size: Gauge) -> F64 {
     :chain => size.in_widths(size.chain_length())
     :cluster | :treble_cluster | :first_cluster | :first_treble_cluster =>
       size.in_widths(size.width_of(:cluster))
-    :single if not size.is_as_estimated() =>
-      size.in_widths(size.height_of(:single)) / (foot_gap + plain_cross)
+    :single if size.has_own_sizes() =>
+      size.in_widths(size.height_of(:single)) / (foot_gap + small_cross)
     :slip | :single | :double | :treble | :picot => 1.0
   }
 }
@@ -143,7 +143,7 @@ fn stand(worked: Round, placed: Placed, at: Int, crest: F64) -> (Spot, Spot)? {
   foot = Spot { angle: placed.foot + slide.clamp(-most, most), radius: crest + foot_gap }
 
   if stitch is :single {
-    if worked.gauge.is_as_estimated() { return (foot, foot.moved(0.0, plain_cross)) }
+    if not worked.gauge.has_own_sizes() { return (foot, foot.moved(0.0, small_cross)) }
 
     // It leans to its own angle, or a short arch beside it could be drawn clear of the next round's
     // feet.

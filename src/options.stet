@@ -1,6 +1,6 @@
 // The command line, and the gauge that it stands for. The comments on Options are its --help.
 import cli
-import ./gauge { Gauge }
+import ./gauge { Gauge, Measured }
 import ./lengths { Length, StitchSize }
 import ./round { Tolerance }
 
@@ -35,18 +35,39 @@ pub Options is cli.Cli {
   tolerance as "--tolerance PERCENT"
 }
 
-// A chain or a cluster that equals the width has to be rounded as the width was.
-pub fn Options.chain_size(self) -> StitchSize? { (try @chain).rounded_like(@width) }
+// Whether she gave any size but her double crochet's, even one that equals its estimate.
+pub fn Options.gives_optional_size(self) -> Bool {
+  [@chain, @cluster_width, @sc_height, @tr_height].any(size => size is not none)
+}
 
-pub fn Options.cluster_size(self) -> StitchSize? { (try @cluster_width).rounded_like(@width) }
-
+// A size that equals its estimate is left out here, so that it can't change the doily.
 pub fn Options.gauge(self) -> Gauge {
+  estimated = Gauge { width: @width.rounded.microns, height: @height.rounded.microns }
   Gauge {
-    width: @width.rounded.microns,
-    height: @height.rounded.microns,
-    chain: @chain_size()?.rounded.microns,
-    cluster_width: @cluster_size()?.rounded.microns,
-    sc_height: @sc_height?.rounded.microns,
-    tr_height: @tr_height?.rounded.microns,
+    ..estimated,
+    chain: own_width(@chain, @width),
+    cluster_width: own_width(@cluster_width, @width),
+    sc_height: own_height(@sc_height, estimated.height_of(:single)),
+    tr_height: own_height(@tr_height, estimated.height_of(:treble)),
   }
+}
+
+// Floats can put two equal lengths this many micrometers apart.
+const float_slack = 1e-7
+
+// A width may equal its estimate before they're rounded, or only after.
+fn own_width(given: StitchSize?, estimate: StitchSize) -> Measured? {
+  size = try given
+  is_equal = (size.unrounded - estimate.unrounded).abs() < float_slack
+    or size.rounded.microns == estimate.rounded.microns
+  if is_equal { none } else { size.rounded.microns }
+}
+
+// A height, the double crochet's and the estimate are each rounded, which can put a height this
+// many micrometers from an estimate that it really equals.
+const rounding_slack = 2
+
+fn own_height(given: StitchSize?, estimate: Int) -> Measured? {
+  microns = try given?.rounded.microns
+  if (microns - estimate).abs() <= rounding_slack { none } else { microns }
 }

@@ -75,9 +75,9 @@ fn expect_same_doily(options: Str, sizes: Str) {
 }
 
 test "values equal to the estimates give the same rounds" with scenarios {
-  plain = "--diameter 20cm --width 2.001mm --height 5.003mm --seed {each(1..=3)}"
+  options = "--diameter 20cm --width 2.001mm --height 5.003mm --seed {each(1..=3)}"
   estimates = "--chain 2.001mm --cluster-width 2.001mm --sc-height 2.001mm --tr-height 7.004mm"
-  with_tool(() => expect_same_doily(plain, estimates))
+  with_tool(() => expect_same_doily(options, estimates))
 }
 
 test "sizes that are rounded apart from their estimates still give the same rounds" with scenarios {
@@ -101,6 +101,27 @@ test "a height near its estimate is the estimate in the gauge, and as given in t
     run = run_command("{options} --sc-height 1.998mm --chart a.svg")
     expect run.stdout.lines()[0].ends_with(", sc 1.998mm, tr 7.003mm")
     expect run.stdout.lines()[3].ends_with("of sc 20 mm, and of tr 70.03 mm.")
+  })
+}
+
+test "each height counts as its estimate if it's within 2 micrometers, whatever the other is"
+    with scenarios {
+  (sc_height, ten_sc) =
+    each(("1.998", "19.98"), ("1.999", "20.01"), ("2.003", "20.01"), ("2.004", "20.04"))
+  (tr_height, ten_tr) =
+    each(("7.002", "70.02"), ("7.003", "70.05"), ("7.007", "70.05"), ("7.008", "70.08"))
+  sizes = "--width 2mm --height 5.004mm --sc-height {sc_height}mm --tr-height {tr_height}mm"
+  with_tool(() => {
+    run = run_command("--diameter 60mm {sizes} --seed 1 --chart a.svg")
+    expect run.stdout.lines()[3].ends_with("of sc {ten_sc} mm, and of tr {ten_tr} mm.")
+  })
+}
+
+test "a height counts as its estimate even if that's too small to be given" with scenarios {
+  sizes = "--width 0.1mm --height 0.245mm --sc-height 0.1mm"
+  with_tool(() => {
+    run = run_command("--diameter 4mm {sizes} --seed 1 --chart a.svg")
+    expect run.stdout.lines()[3].contains("of sc 0.98 mm,")
   })
 }
 

@@ -110,11 +110,13 @@ fn expect_sizes(line: Str, wording: Str, microns: [F64], unit: Unit) {
   }
 }
 
+fn gives_dc_alone(given: Gauge) -> Bool {
+  [given.chain, given.cluster_width, given.sc_height, given.tr_height].all(each => each is none)
+}
+
 fn expect_gauge(line: Str, given: Gauge, unit: Unit) {
   size = hands.sizes(given)
-  if [given.chain, given.cluster_width, given.sc_height, given.tr_height].all(
-    each => each is none
-  ) {
+  if gives_dc_alone(given) {
     wording = "Gauge: 10 dc or 10 ch are # long, and 10 rows of dc are # high."
     expect_sizes(line, wording, [10.0 * size.width, 10.0 * size.height], unit)
   } else {
@@ -142,7 +144,7 @@ fn work_through(request: Request, unit: Unit = :cm) {
 
 fn expect_sound(piece: Doily, request: Request, unit: Unit) {
   svg = chart.svg(piece, untitled)
-  text = instructions.write(piece, "", unit)
+  text = instructions.write(piece, "", unit, lists_every_size: not gives_dc_alone(request.gauge))
   expect text.contains("Ring: Ch {piece.ring_chains}, join")
   expect drawn(svg, "ring") == List<Text>.filled(piece.ring_chains, "ch") + ["sl st"]
   expect chart_reader.hidden(svg, "ring") == []
@@ -333,7 +335,8 @@ test "slip stitches over a bunched chain each find room beside their places" {
 
 // What she makes of each round, from the printed words.
 fn as_worked(piece: Doily) -> List<Worked> {
-  crocheter.work_pattern(instructions.write(piece, "", :cm)).map(printed => printed.worked)
+  crocheter.work_pattern(instructions.write(piece, "", :cm, lists_every_size: false))
+    .map(printed => printed.worked)
 }
 
 fn in_plain_stitches(places: [Text]) -> List<Text> {

@@ -1,21 +1,17 @@
 // Follows README.md's levels through a printed pattern, one stitch at a time.
 import ./composer { Request }
 import ./crocheter { PrintedRound, Worked }
-import ./gauge { Gauge, Measured }
+import ./gauge { Gauge }
 import ./hands { Hand, UsualHeight, Width, thread }
 import ./instructions
 import ./round { Tolerance }
 
-fn measured_or(given: Measured?, estimate: Int) -> Int {
-  if given is some(height) and (height - estimate).abs() > 2 { height } else { estimate }
-}
-
 // A stitch's height, as she measured it or else as it's estimated.
 fn height_of(place: Str, size: Gauge) -> Int? {
   match place {
-    "sc" => measured_or(size.sc_height, size.height * 4 / 10)
+    "sc" => size.sc_height else (size.height * 4 / 10)
     "dc" | "cl" => size.height
-    "tr" | "tr-cl" => measured_or(size.tr_height, size.height * 14 / 10)
+    "tr" | "tr-cl" => size.tr_height else (size.height * 14 / 10)
     else => none
   }
 }
@@ -66,7 +62,7 @@ pub fn steep_drops(rounds: [PrintedRound], size: Gauge) -> List<Text> {
 }
 
 fn expect_within_reach(request: Request) {
-  text = instructions.write(composer.compose(request), "", :cm)
+  text = instructions.write(composer.compose(request), "", :cm, lists_every_size: false)
   expect steep_drops(crocheter.work_pattern(text), request.gauge) == []
 }
 

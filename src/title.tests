@@ -1,9 +1,8 @@
 import server/scenarios { read_file, run_command }
 import ./chart_reader
 import ./command { Swatch, dc_sizes, own_sizes, with_tool }
-import ./gauge { Measured }
 import ./hands { Hand }
-import ./lengths { Length, Unit }
+import ./lengths { Unit }
 import ./round { Tolerance }
 
 test "the title adds just the sizes that she gave, for one stitch and in her units" with scenarios {
