@@ -4,7 +4,9 @@ part dots
 import markup
 import ./doily { Doily }
 import ./gauge { Gauge }
-import ./marks { Mark, Rim, Spot }
+import ./marks { Mark, Rim }
+import ./numbers
+import ./spot { Spot }
 import ./symbols { Symbol }
 import ./title { Title }
 
@@ -86,16 +88,11 @@ fn draw_dot(dot: Dot) -> Html {
   draw(:slip, scale * dot.spot.x(), scale * dot.spot.y(), 0.0, 0.0)
 }
 
-// A round's number goes beside the first chain that lifts the hook, wherever there's most room.
 fn draw_numbers(rounds: [List<Mark>], size: Gauge) -> List<Html> {
-  var labels = List<Html>(), taken = List<Spot>()
-  for at in 1..rounds.size {
-    lift = rounds[at].first_where(mark => mark.symbol == :chain) else panic("a round has a lift")
-    with_neighbors = rounds[at - 1..].first_items(3).join([])
-    spot = marks.spot_for_number("{at}".size, lift.to, with_neighbors, taken, size)
+  var labels = List<Html>()
+  for at, spot in numbers.spots_for(rounds, size) {
     (x, y) = (number(scale * spot.x()), number(scale * spot.y() + 3.0))
-    labels.push("<text x=\"{x}\" y=\"{y}\" fill=\"{ink(at)}\">{at}</text>\n")
-    taken.push(spot)
+    labels.push("<text x=\"{x}\" y=\"{y}\" fill=\"{ink(at + 1)}\">{at + 1}</text>\n")
   }
 
   labels

@@ -1,41 +1,11 @@
-// Where each symbol goes on the chart. Distances are in stitch widths, and angles run
-// counterclockwise from the top, the way that a right-handed crocheter works.
-import math { pi, tau }
+// Where each symbol goes on the chart. Distances are in stitch widths.
+import math { tau }
 import ./gauge { Gauge }
 import ./layout { Layout, Placed }
 import ./motif { Chains, Part }
 import ./round { Round }
+import ./spot { Spot }
 import ./symbols { Symbol }
-
-pub data Spot { angle: F64, radius: F64 }
-
-fn Spot.on_page(x: F64, y: F64) -> Spot { Spot { angle: (-x).atan2(-y), radius: x.hypot(y) } }
-
-pub fn Spot.x(self) -> F64 { -@radius * @angle.sin() }
-
-pub fn Spot.y(self) -> F64 { -@radius * @angle.cos() }
-
-pub fn Spot.distance(self, other: Spot) -> F64 { (@x() - other.x()).hypot(@y() - other.y()) }
-
-// Moves along the spot's circle, and then away from the center.
-pub fn Spot.moved(self, along: F64, out: F64) -> Spot {
-  Spot { angle: @angle + along / @radius, radius: @radius + out }
-}
-
-// Moves in a straight line, at this angle from straight out.
-pub fn Spot.stepped(self, degrees: Int, distance: F64) -> Spot {
-  step = Spot { angle: @angle + F64(degrees).to_radians(), radius: distance }
-  Spot.on_page(@x() + step.x(), @y() + step.y())
-}
-
-fn Spot.turned(self, angle: F64) -> Spot { Spot { ..self, angle: @angle + angle } }
-
-pub fn Spot.toward(self, other: Spot, share: F64) -> Spot {
-  Spot {
-    angle: @angle + (other.angle - @angle) * share,
-    radius: @radius + (other.radius - @radius) * share,
-  }
-}
 
 // A stitch runs from its foot to its top, and a chain from one end to the other. A slip stitch runs
 // from the place where it's worked to its dot's usual spot.
@@ -45,7 +15,7 @@ spec fn count(marks: [Mark], symbol: Symbol) -> Int { marks.count(mark => mark.s
 
 // The spot that's this share of the way along a mark, and then `aside` to its right. A symbol is
 // drawn straight, so this doesn't follow the arc between its ends.
-fn Mark.at(self, share: F64, aside: F64 = 0.0) -> Spot {
+pub fn Mark.at(self, share: F64, aside: F64 = 0.0) -> Spot {
   (across, down) = (@to.x() - @from.x(), @to.y() - @from.y())
   heading = down.atan2(across)
   Spot.on_page(
@@ -362,49 +332,4 @@ fn begun_and_joined(plain: [Mark], slips: [Mark], lift: symbols.Lift) -> List<Ma
 
   join = slip_in(plain[0].to, -0.45, 0.3)
   slips + lifted(plain[0], lift) + plain[1..] + [join]
-}
-
-// Only the far end of a slip stitch is drawn.
-fn Mark.inked(self) -> Mark {
-  if @symbol is :slip { Mark { ..self, from: @to } } else { self }
-}
-
-// Roughly how far a spot is from the ink of a mark.
-fn Mark.clearance(self, spot: Spot, size: Gauge) -> F64 {
-  half_breadth = match @symbol {
-    :chain | :slip | :single | :double | :treble => 0.2
-    :cluster | :treble_cluster | :first_cluster | :first_treble_cluster | :picot =>
-      0.5 * stretch(@symbol, size)
-  }
-
-  distances = List.filled_by(9, step => spot.distance(@at(F64(step) / 8.0)))
-  (distances.min() else panic("there are samples")) - half_breadth
-}
-
-// Numbers that are any closer than this can be read as one.
-const number_spacing = 1.4
-const digit_width = 0.6
-
-// The clearest spot for a number, a stitch width from `center`. It keeps away from the numbers at
-// `taken` first, and then from the marks. It never goes straight out, where the next round is.
-pub fn spot_for_number(
-  digits: Size,
-  center: Spot,
-  marks: [Mark],
-  taken: [Spot],
-  size: Gauge,
-) -> Spot {
-  nearby = marks
-    .map(mark => mark.inked())
-    .filter(mark => mark.from.distance(center) < 3.0 + mark.from.distance(mark.to))
-  spots = List.filled_by(17, at => center.stepped(60 + 15 * at, 1.0))
-
-  spots.max_by(spot => {
-    spacing = taken.map(other => spot.distance(other)).min() else number_spacing
-    reach = digit_width * F64(digits - 1) / 2.0
-    ends = [-reach, reach].map(offset => Spot.on_page(spot.x() + offset, spot.y()))
-    room =
-      nearby.flat_map(mark => ends.map(end => mark.clearance(end, size))).min() else F64.infinity()
-    (min(spacing, number_spacing), room)
-  }) else panic("there are spots")
 }
