@@ -6,6 +6,7 @@ import ./doily { Doily }
 import ./gauge { Gauge }
 import ./marks { Mark, Rim }
 import ./numbers
+import ./outline
 import ./spot { Spot }
 import ./symbols { Symbol }
 import ./title { Title }
@@ -80,7 +81,7 @@ fn draw_mark(mark: Mark, size: Gauge) -> Html {
     scale * mark.from.y(),
     degrees,
     scale * mark.from.distance(mark.to),
-    marks.stretch(mark.symbol, size),
+    outline.stretch(mark.symbol, size),
   )
 }
 

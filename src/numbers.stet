@@ -1,6 +1,7 @@
 // Where the rounds' numbers go on the chart. Distances are in stitch widths.
 import ./gauge { Gauge }
-import ./marks { Mark, stretch }
+import ./marks { Mark }
+import ./outline
 import ./spot { Spot }
 
 // A spot for each round after the ring, beside the first chain that lifts the hook.
@@ -25,7 +26,7 @@ fn clearance(mark: Mark, spot: Spot, size: Gauge) -> F64 {
   half_breadth = match mark.symbol {
     :chain | :slip | :single | :double | :treble => 0.2
     :cluster | :treble_cluster | :first_cluster | :first_treble_cluster | :picot =>
-      0.5 * stretch(mark.symbol, size)
+      0.5 * outline.stretch(mark.symbol, size)
   }
 
   distances = List.filled_by(9, step => spot.distance(mark.at(F64(step) / 8.0)))
