@@ -85,10 +85,6 @@ fn draw_mark(mark: Mark, size: Gauge) -> Html {
   )
 }
 
-fn draw_dot(dot: Dot) -> Html {
-  draw(:slip, scale * dot.spot.x(), scale * dot.spot.y(), 0.0, 0.0)
-}
-
 fn draw_numbers(rounds: [List<Mark>], size: Gauge) -> List<Html> {
   var labels = List<Html>()
   for at, spot in numbers.spots_for(rounds, size) {
@@ -111,20 +107,14 @@ fn draw_rounds(piece: Doily) -> Html {
     below = rim
   }
 
-  dots = dots_for(rounds.flat_map(drawn => drawn.filter(mark => mark.symbol == :slip)))
-  var groups = List<Html>(), dots_drawn = 0
+  // The numbers are placed first, so that moving a dot moves nothing else.
+  labels = draw_numbers(rounds, piece.gauge)
+  keep_dots_apart(edit rounds)
+
+  var groups = List<Html>()
   for at, drawn in rounds {
     id = if at == 0 { "ring" } else { "round-{at}" }
-    var paths = List<Html>()
-    for mark in drawn {
-      if mark.symbol is :slip {
-        paths.push(draw_dot(dots[dots_drawn]))
-        dots_drawn += 1
-      } else {
-        paths.push(draw_mark(mark, piece.gauge))
-      }
-    }
-
+    paths = drawn.map(mark => draw_mark(mark, piece.gauge))
     groups.push("<g id=\"{id}\" stroke=\"{ink(at)}\">\n{paths}</g>\n")
   }
 
@@ -132,7 +122,7 @@ fn draw_rounds(piece: Doily) -> Html {
   """
     <g id="numbers" font-size="9" font-weight="bold" font-family="sans-serif" text-anchor="middle"
       fill-opacity="0.55">
-    {draw_numbers(rounds, piece.gauge)}</g>
+    {labels}</g>
     {groups}
     """
 }

@@ -42,9 +42,9 @@ test "slip stitches can run on past the first repeat of the round before" {
 }
 
 // A slip stitch straight above the center, whose dot is usually at this radius.
-fn slip_with_dot_at(radius: F64) -> Mark {
+fn slip_with_dot_at(radius: F64) -> Slip {
   dot = Spot { angle: 0.0, radius }
-  Mark { symbol: :slip, from: dot.moved(0.0, -0.25), to: dot }
+  Slip { round: 1, index: 0, place: dot.moved(0.0, -0.25), usual_spot: dot }
 }
 
 test "a dot moves only if it would touch another, as they're rounded for the picture" {
@@ -57,15 +57,16 @@ test "a dot moves only if it would touch another, as they're rounded for the pic
   )
   slips = [first, second, 5.8].map(slip_with_dot_at)
   dots = dots_for(slips)
-  expect dots[0].spot == slips[0].to and dots[2].spot == slips[2].to
-  expect (dots[1].spot != slips[1].to) == moves and dots[1].spot.distance(slips[1].from) < 0.55
+  expect dots[0].spot == slips[0].usual_spot and dots[2].spot == slips[2].usual_spot
+  expect (dots[1].spot != slips[1].usual_spot) == moves
+    and dots[1].spot.distance(slips[1].place) < 0.55
 }
 
 test "more dots than fit beside one place spread out around it" {
   slip = slip_with_dot_at(5.0)
   dots = dots_for(List.filled(12, slip))
   for at, dot in dots {
-    expect dot.spot.distance(slip.from) < 1.0
+    expect dot.spot.distance(slip.place) < 1.0
     expect dots[..at].all(earlier => F64(dot.x - earlier.x).hypot(F64(dot.y - earlier.y)) > 37.0)
   }
 }

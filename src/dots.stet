@@ -1,6 +1,30 @@
 // Keeps the slip stitches' dots apart, so that each can be counted.
 part of chart
 
+// Moves each slip stitch whose dot would touch an earlier one.
+fn keep_dots_apart(edit rounds: List<List<Mark>>) {
+  slips = slips_in(rounds)
+  for at, dot in dots_for(slips) {
+    slip = slips[at]
+    rounds[slip.round][slip.index] = Mark.slip(slip.place, dot.spot)
+  }
+}
+
+// Which mark a slip stitch is, where it's worked, and where its dot goes if there's room.
+data Slip { round: Int, index: Int, place: Spot, usual_spot: Spot }
+
+fn slips_in(rounds: [List<Mark>]) -> List<Slip> {
+  var slips = List<Slip>()
+  for round, drawn in rounds {
+    for index, mark in drawn {
+      place = mark.slipped_into else continue
+      slips.push(Slip { round, index, place, usual_spot: mark.to })
+    }
+  }
+
+  slips
+}
+
 // Whether two dots touch is judged as they're written in the picture, so `x` and `y` are its
 // rounded numbers, in tenths of its units.
 data Dot { spot: Spot, x: Int, y: Int }
@@ -36,19 +60,19 @@ fn circle_around(place: Spot, circle: Int) -> List<Dot> {
 }
 
 // A dot beside the slip stitch's place that touches no other, as near its usual spot as it can be.
-fn moved_dot(slip: Mark, others: [Dot]) -> Dot {
+fn moved_dot(slip: Slip, others: [Dot]) -> Dot {
   claim every other in others { are_apart(result, other) }
 
   var free = List<Dot>(), circle = 0
   while circle < near_circles or free.is_empty() {
-    free.append(circle_around(slip.from, circle).filter(dot => dot.is_clear_of(others)))
+    free.append(circle_around(slip.place, circle).filter(dot => dot.is_clear_of(others)))
     circle += 1
   }
 
   free.max_by(dot => {
     var room = easy_spacing * easy_spacing
     for other in others { room = min(room, dot.squared_distance(other)) }
-    (room, -dot.spot.distance(slip.to))
+    (room, -dot.spot.distance(slip.usual_spot))
   }) else panic("one is free")
 }
 
@@ -59,13 +83,13 @@ spec fn are_apart(one: Dot, other: Dot) -> Bool {
 }
 
 // A dot for each slip stitch. It only leaves its usual spot if it would touch an earlier one there.
-fn dots_for(slips: [Mark]) -> List<Dot> {
+fn dots_for(slips: [Slip]) -> List<Dot> {
   claim result.size == slips.size
   claim every at, dot in result {
     every earlier in 0..at { are_apart(dot, result[earlier]) }
   }
 
-  var dots = slips.map(slip => Dot(slip.to))
+  var dots = slips.map(slip => Dot(slip.usual_spot))
   for at, slip in slips {
     if not dots[at].is_clear_of(dots[..at]) {
       dots[at] = moved_dot(slip, dots[..at] + dots[at + 1..])

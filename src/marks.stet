@@ -9,9 +9,18 @@ import ./round { Round }
 import ./spot { Spot }
 import ./symbols { Symbol }
 
-// A stitch runs from its foot to its top, and a chain from one end to the other. A slip stitch runs
-// from the place where it's worked to its dot's usual spot.
-pub data Mark { symbol: Symbol, from: Spot, to: Spot }
+// A symbol is drawn between its ends. A stitch runs from its foot to its top, and a chain from one
+// end to the other. A slip stitch has both at its dot.
+pub data Mark {
+  symbol: Symbol,
+  from: Spot,
+  to: Spot,
+  slipped_into: Spot? = none,  // for a slip stitch, the place that its dot has to stay beside
+}
+
+pub fn Mark.slip(place: Spot, dot: Spot) -> Mark {
+  Mark { symbol: :slip, from: dot, to: dot, slipped_into: place }
+}
 
 spec fn count(marks: [Mark], symbol: Symbol) -> Int { marks.count(mark => mark.symbol == symbol) }
 
@@ -27,7 +36,12 @@ pub fn Mark.at(self, share: F64, aside: F64 = 0.0) -> Spot {
 }
 
 fn Mark.turned(self, angle: F64) -> Mark {
-  Mark { symbol: @symbol, from: @from.turned(angle), to: @to.turned(angle) }
+  Mark {
+    symbol: @symbol,
+    from: @from.turned(angle),
+    to: @to.turned(angle),
+    slipped_into: @slipped_into?.turned(angle),
+  }
 }
 
 // A round as it's drawn, apart from its beginning and its join. The next round stands on this.
@@ -143,9 +157,7 @@ pub fn Rim.new(worked: Round, below: Rim) -> Rim {
   Rim { start: below.start + placement.start, crests: drawn.flat_map(each => each.crests), marks }
 }
 
-fn slip_in(place: Spot, ahead: F64, out: F64) -> Mark {
-  Mark { symbol: :slip, from: place, to: place.moved(ahead, out) }
-}
+fn slip_in(place: Spot, ahead: F64, out: F64) -> Mark { Mark.slip(place, place.moved(ahead, out)) }
 
 fn slip_over(crossed: Mark) -> Mark {
   if crossed.symbol is :chain {

@@ -16,11 +16,6 @@ pub fn spots_for(rounds: [List<Mark>], size: Gauge) -> List<Spot> {
   taken
 }
 
-// Only the far end of a slip stitch is drawn.
-fn inked(mark: Mark) -> Mark {
-  if mark.symbol is :slip { Mark { ..mark, from: mark.to } } else { mark }
-}
-
 // Roughly how far a spot is from the ink of a mark.
 fn clearance(mark: Mark, spot: Spot, size: Gauge) -> F64 {
   half_breadth = match mark.symbol {
@@ -40,9 +35,7 @@ const digit_width = 0.6
 // The clearest spot for a number, a stitch width from `center`. It keeps away from the numbers at
 // `taken` first, and then from the marks. It never goes straight out, where the next round is.
 fn clearest_spot(digits: Size, center: Spot, marks: [Mark], taken: [Spot], size: Gauge) -> Spot {
-  nearby = marks
-    .map(mark => inked(mark))
-    .filter(mark => mark.from.distance(center) < 3.0 + mark.from.distance(mark.to))
+  nearby = marks.filter(mark => mark.from.distance(center) < 3.0 + mark.from.distance(mark.to))
   spots = List.filled_by(17, at => center.stepped(60 + 15 * at, 1.0))
 
   spots.max_by(spot => {
