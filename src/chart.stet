@@ -85,10 +85,13 @@ fn draw_mark(mark: Mark, size: Gauge) -> Html {
   )
 }
 
+// Text is placed by its baseline, which is this far below the middle of a number's digits.
+const baseline_drop = 3.0
+
 fn draw_numbers(rounds: [List<Mark>], size: Gauge) -> List<Html> {
   var labels = List<Html>()
   for at, spot in numbers.spots_for(rounds, size) {
-    (x, y) = (number(scale * spot.x()), number(scale * spot.y() + 3.0))
+    (x, y) = (number(scale * spot.x()), number(scale * spot.y() + baseline_drop))
     labels.push("<text x=\"{x}\" y=\"{y}\" fill=\"{ink(at + 1)}\">{at + 1}</text>\n")
   }
 
@@ -155,8 +158,8 @@ pub fn svg(piece: Doily, title: Title) -> Text {
   key_top = page + 50
   height = key_top + used.size.ceil_div(key_columns) * key_row
 
-  // Picots stand about one and a half stitch widths beyond the last round.
-  extent = scale * (piece.gauge.in_widths(piece.diameter()) + 3.0)
+  // The diameter leaves out the picots.
+  extent = scale * (piece.gauge.in_widths(piece.diameter()) + 2.0 * outline.picot_height)
   zoom = F64(page - 2 * margin) / extent
   picture: Html = """
     <svg xmlns="http://www.w3.org/2000/svg" viewBox="0 0 {page} {height}" font-family="Georgia, serif"

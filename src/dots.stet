@@ -52,10 +52,12 @@ fn Dot.is_clear_of(self, others: [Dot]) -> Bool {
 // that a join's dot usually has from its place, and a wider one is only tried if those are full.
 const near_circles = 4
 const spots_per_circle = 24
+const first_radius = 0.24
+const circle_spacing = 0.1
 
 fn circle_around(place: Spot, circle: Int) -> List<Dot> {
   List.filled_by(spots_per_circle, at => {
-    Dot(place.stepped(360 * at / spots_per_circle, 0.24 + 0.1 * F64(circle)))
+    Dot(place.stepped(360 * at / spots_per_circle, first_radius + circle_spacing * F64(circle)))
   })
 }
 

@@ -61,9 +61,12 @@ pub fn ring(chains: Chains, size: Gauge) -> List<Mark> {
   }) + [slip_in(Spot { angle: 0.0, radius }, 0.0, 0.0)]
 }
 
+// The first round stands near the outer side of the ring's chains, and not on their middles.
+const ring_crest = 0.15
+
 pub fn Rim.of_ring(chains: Chains, size: Gauge) -> Rim {
   marks = ring(chains, size)
-  Rim { start: 0.0, crests: [marks[0].from.radius + 0.15], marks }
+  Rim { start: 0.0, crests: [marks[0].from.radius + ring_crest], marks }
 }
 
 fn along(made: [Symbol], spots: [Spot]) -> List<Mark> {
@@ -159,11 +162,15 @@ pub fn Rim.new(worked: Round, below: Rim) -> Rim {
 
 fn slip_in(place: Spot, ahead: F64, out: F64) -> Mark { Mark.slip(place, place.moved(ahead, out)) }
 
+// A dot lies this far out from what it crosses, to clear a chain's oval or a stitch's thinner bar.
+const dot_over_chain = 0.45
+const dot_over_stitch = 0.25
+
 fn slip_over(crossed: Mark) -> Mark {
   if crossed.symbol is :chain {
-    slip_in(crossed.at(0.5), 0.0, 0.45)
+    slip_in(crossed.at(0.5), 0.0, dot_over_chain)
   } else {
-    slip_in(crossed.to, 0.0, 0.25)
+    slip_in(crossed.to, 0.0, dot_over_stitch)
   }
 }
 
@@ -177,11 +184,14 @@ fn Rim.slips(self, total: Size) -> List<Mark> {
   List.filled_by(total, at => slip_over(crossed[at + 1]))
 }
 
+// Chains that lead up to a stitch stand this far aside, so that they aren't drawn through it.
+const lift_aside = 0.55
+
 // The marks that take the place of a round's first stitch.
 fn lifted(first: Mark, lift: symbols.Lift) -> List<Mark> {
   claim every symbol: Symbol { count(result, symbol) == symbols.count_in_lift(lift, symbol) }
 
-  aside = if lift.then.is_empty() { 0.0 } else { 0.55 }
+  aside = if lift.then.is_empty() { 0.0 } else { lift_aside }
   spots = List.filled_by(lift.chains + 1, at => first.at(F64(at) / F64(lift.chains), aside))
   along(List.filled(lift.chains, Symbol.chain), spots)
     + lift.then.map(symbol => Mark { ..first, symbol })
@@ -198,17 +208,22 @@ pub fn of_round(worked: Round, below: Rim) -> (List<Mark>, Rim) {
   (begun_and_joined(rim.marks, slips, symbols.lift_for(symbols.first_stitch(worked))), rim)
 }
 
-fn begun_and_joined(plain: [Mark], slips: [Mark], lift: symbols.Lift) -> List<Mark> {
-  require plain.size > 0
+// A join's dot lies back from the first stitch's top, on the side where the round ends, and far
+// enough out to clear its last chain or bar.
+const join_back = 0.45
+const join_out = 0.3
+
+fn begun_and_joined(repeated: [Mark], slips: [Mark], lift: symbols.Lift) -> List<Mark> {
+  require repeated.size > 0
   claim every symbol: Symbol {
     count(result, symbol)
       == count(slips, symbol)
         + symbols.count_in_lift(lift, symbol)
-        + count(plain, symbol)
-        - Int(symbol == plain[0].symbol)
+        + count(repeated, symbol)
+        - Int(symbol == repeated[0].symbol)
         + Int(symbol is :slip)
   }
 
-  join = slip_in(plain[0].to, -0.45, 0.3)
-  slips + lifted(plain[0], lift) + plain[1..] + [join]
+  join = slip_in(repeated[0].to, -join_back, join_out)
+  slips + lifted(repeated[0], lift) + repeated[1..] + [join]
 }

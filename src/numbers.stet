@@ -16,12 +16,16 @@ pub fn spots_for(rounds: [List<Mark>], size: Gauge) -> List<Spot> {
   taken
 }
 
+// Roughly how far a symbol's ink spreads to either side of the line between its ends.
+const thin_spread = 0.2
+const broad_spread = 0.5
+
 // Roughly how far a spot is from the ink of a mark.
 fn clearance(mark: Mark, spot: Spot, size: Gauge) -> F64 {
   half_breadth = match mark.symbol {
-    :chain | :slip | :single | :double | :treble => 0.2
+    :chain | :slip | :single | :double | :treble => thin_spread
     :cluster | :treble_cluster | :first_cluster | :first_treble_cluster | :picot =>
-      0.5 * outline.stretch(mark.symbol, size)
+      broad_spread * outline.stretch(mark.symbol, size)
   }
 
   distances = List.filled_by(9, step => spot.distance(mark.at(F64(step) / 8.0)))
@@ -32,10 +36,16 @@ fn clearance(mark: Mark, spot: Spot, size: Gauge) -> F64 {
 const number_spacing = 1.4
 const digit_width = 0.6
 
+// A mark that's all this far from where a round begins can't crowd its number.
+const out_of_the_way = 3.0
+
 // The clearest spot for a number, a stitch width from `center`. It keeps away from the numbers at
 // `taken` first, and then from the marks. It never goes straight out, where the next round is.
 fn clearest_spot(digits: Size, center: Spot, marks: [Mark], taken: [Spot], size: Gauge) -> Spot {
-  nearby = marks.filter(mark => mark.from.distance(center) < 3.0 + mark.from.distance(mark.to))
+  nearby =
+    marks.filter(mark => mark.from.distance(center) < out_of_the_way + mark.from.distance(mark.to))
+
+  // These are every 15 degrees, from 60 to 300.
   spots = List.filled_by(17, at => center.stepped(60 + 15 * at, 1.0))
 
   spots.max_by(spot => {
