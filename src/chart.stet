@@ -115,7 +115,7 @@ fn draw_rounds(piece: Doily) -> Html {
   keep_dots_apart(edit rounds)
 
   var groups = List<Html>()
-  for at, drawn in rounds {
+  for at, drawn in take rounds {
     id = if at == 0 { "ring" } else { "round-{at}" }
     paths = drawn.map(mark => draw_mark(mark, piece.gauge))
     groups.push("<g id=\"{id}\" stroke=\"{ink(at)}\">\n{paths}</g>\n")
