@@ -4,7 +4,7 @@ import ./gauge { Stitch }
 import ./motif { Chains, Figure }
 import ./vocabulary { Recipe, fan, picot_fan, shell, tipped, trefoil }
 
-// `appeal` is how likely a band is to be tried first. The plain ones fit most easily, so they're
+// `appeal` is how likely a band is to be tried first. The simple ones fit most easily, so they're
 // kept for when nothing else does.
 pub table Band | appeal: F64 {
   petals       | 8.0

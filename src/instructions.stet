@@ -116,8 +116,8 @@ fn repeat(steps: Script, is_in_ring: Bool) -> Text {
 
 fn moves(run: Run<Move>, is_in_ring: Bool) -> Text {
   move = run.item
-  is_plain = move.chains.is_empty() and move.skipped == 0 and not move.under.is_space()
-  if is_plain and run.times > 1 {
+  is_in_next_stitch = move.chains.is_empty() and move.skipped == 0 and not move.under.is_space()
+  if is_in_next_stitch and run.times > 1 {
     return "{figure(move.figure)} in each of next {run.times} {place(move.under)}"
   }
 

@@ -36,7 +36,7 @@ fn clearance(mark: Mark, spot: Spot, size: Gauge) -> F64 {
 const number_spacing = 1.4
 const digit_width = 0.6
 
-// A mark that's all this far from where a round begins can't crowd its number.
+// A mark that comes no nearer than this to a round's beginning can't crowd its number.
 const out_of_the_way = 3.0
 
 // The clearest spot for a number, a stitch width from `center`. It keeps away from the numbers at

@@ -9,7 +9,7 @@ fn arches(span: Int, anchors: [Int]) -> Motif {
   }
 }
 
-test "a round has to line up with the center, even across a plain net" {
+test "a round has to line up with the center, even across an even net" {
   var piece = Doily(thread, 99, 6)
   piece.work(Motif {
     span: 1,
