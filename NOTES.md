@@ -17,13 +17,13 @@
 - A length is from 0.1 mm to 100 m, and is rounded to a micrometer. One with a count is divided first, and the range and every limit apply to the rounded result.
 - A number is first rounded to six decimal places. Even so, a `--chain` or `--cluster-width` that equals `--width` gets the same micrometer as the width, in the title too.
 - If the measurements break more than one limit, only the first of these is reported: a length that's unreadable or outside that range, a swap, `--chain`, `--cluster-width`, `--sc-height`, `--tr-height`, and a diameter of over 1500 stitch widths or 1500 chains.
+- An sc or tr height is judged alone, after rounding, against an estimate that's rounded down to a micrometer, and exactly 2 micrometers off still counts as equal. The rounds, the chart and the Gauge line then have the estimate, but the title shows what I gave.
 - The limits apply to a size as I gave it, even if it then counts as its estimate.
 - The title adds my chain, cluster, sc and tr in that order, each in the unit that I used.
 - With `--without-clusters`, the title says so even if the design had none. Beginnings, joins, skips, counts, lengths and both keys are those of the plain stitches. If a round would then ruffle or cup, its chains aren't refitted, and no other design is tried.
 - The diameter leaves out the picots. The instructions use its unit.
 - A doily has a chain ring, a center round and a scalloped edging at least. Only the edging has picots.
 - The whole design repeats at least five times, and is the same in a mirror, so a left-handed crocheter can use the same instructions.
-- A round of the right length is still passed over if a fan is too wide for its stitches, a figure leans far from its anchor, or a space is overcrowded. That's judged before any clusters are replaced.
 - If any of my sizes differs from its estimate, a doily may also have rounds of arches between runs of two or three sc. Such a run only goes in a space that has a chain for each.
 - The work is never turned or cut. Each round is joined with a slip stitch, and the next slips along to its first anchor.
 - A round's printed count takes its beginning chain or cluster as the stitch that it stands for. The chart draws it as it's worked.
@@ -31,4 +31,4 @@
 - The chart's ring, chains, clusters and heights are to scale. An sc is a small cross if every size equals its estimate, and otherwise stands as high as it is. Picots, slip stitches and the key are always one size.
 - If two dots would touch, even at one point, the one that's worked later moves, and nothing else does. It stays within about half a stitch width of its place, unless other dots fill all that room. A picot's own small dot is part of the picot.
 - A round's number goes where there's most room beside its beginning. It's pale and lies under the symbols, so that it never hides one.
-- The chart replaces any file of its name, unless the instructions are being printed to that file, which counts as a wrong option. If no doily is found nothing is written, and if the chart can't be saved no instructions are printed.
+- The chart replaces any file of its name, unless the instructions are being printed to that file, which counts as a wrong option.
