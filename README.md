@@ -136,7 +136,7 @@ That plain stitches keep their places and reach is checked for every round, and 
 - instructions are only printed once the chart is saved where you asked, and exit code 0 means that both were written without an error
 - the chart isn't saved over the file that standard output was found to be going to
 - if no doily is found, or it can't be worked without clusters as you asked, nothing is saved, no instructions are printed and the exit code is 1
-- measurements that break a limit under "Making a doily", and no others, are refused before any search: a message is given, nothing is saved, no instructions are printed and the exit code is 2
+- measurements that break a limit under "If you don't get a doily", and no others, are refused before any search: a message is given, nothing is saved, no instructions are printed and the exit code is 2
 
 Reading the options, dividing by a count, rounding and refusing a length under 0.1mm or over 10000cm are only tested. So are the title and what each message says.
 
